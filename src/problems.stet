@@ -1,0 +1,26 @@
+// What can be wrong with a line of the user's file, and how to say so.
+
+pub data Problem { line: Size, fault: Fault }
+
+pub type Fault =
+  | not_utf8
+  | control_character
+  | field_count(Size)
+  | not_one_character
+  | invisible_character
+  | no_meaning
+  | duplicate(glyph: Text, first_line: Size)
+
+pub fn Problem.message(self) -> Text { "line {@line}: {@fault.message()}" }
+
+fn Fault.message(self) -> Text {
+  match self {
+    :not_utf8 => "skipped, as it isn't UTF-8"
+    :control_character => "skipped, as it has a control character"
+    :field_count(count) => "skipped, as it has {count.with_noun("field", "fields")} and needs 4: character | reading | meaning | parts"
+    :not_one_character => "skipped, as its first field isn't one character"
+    :invisible_character => "skipped, as its character or one of its parts is invisible"
+    :no_meaning => "skipped, as it has no meaning"
+    :duplicate(glyph, first_line) => "skipped, as {glyph} is already on line {first_line}"
+  }
+}
