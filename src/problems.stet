@@ -10,6 +10,8 @@ pub type Fault =
   | invisible_character
   | no_meaning
   | duplicate(glyph: Text, first_line: Size)
+  | unknown_part(glyph: Text, part: Text)
+  | circular(glyph: Text, part: Text)
 
 pub fn Problem.message(self) -> Text { "line {@line}: {@fault.message()}" }
 
@@ -22,5 +24,7 @@ fn Fault.message(self) -> Text {
     :invisible_character => "skipped, as its character or one of its parts is invisible"
     :no_meaning => "skipped, as it has no meaning"
     :duplicate(glyph, first_line) => "skipped, as {glyph} is already on line {first_line}"
+    :unknown_part(glyph, part) => "{glyph} has the part {part}, which has no entry"
+    :circular(glyph, part) => "{glyph} is circular, so its part {part} is left out"
   }
 }

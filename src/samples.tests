@@ -1,0 +1,52 @@
+// Small files for the tests to share, and a slow model of what they mean.
+import ./dictionary { Dictionary, Id }
+
+pub const orchard = """
+  森 | sēn | forest | 木 林
+  杏 | xìng | apricot | 木 口
+  林 | lín | woods | 木 木
+  木 | mù | tree; wood |
+  口 | kǒu | mouth |
+  品 | pǐn | goods | 口 口 口
+  桔 | jú | tangerine | 木 吉
+  吉 | jí | lucky | 士 口
+  士 | shì | scholar |
+  山 | shān | mountain |
+  """
+
+pub fn id_of(known: Dictionary, glyph: Str) -> Id {
+  known.characters.find_where(character => character.glyph == glyph) else panic("no {glyph}")
+}
+
+pub fn glyphs_of(known: Dictionary, ids: [Id]) -> Text {
+  ids.map(id => known.characters[id].glyph).join("")
+}
+
+// With so few glyphs, generated files are full of repeats, circles and unknown parts.
+pub type Glyph = a | b | c | d | e | f
+pub type Parts = List<Glyph> where it.size <= 3
+pub data Line { glyph: Glyph, parts: Parts }
+
+pub fn file_of(lines: [Line]) -> Text {
+  lines
+    .map(line => "{line.glyph.name} | | thing | {line.parts.map(part => part.name).join(" ")}")
+    .join("\n")
+}
+
+// The first line for a glyph is the one that counts.
+pub fn written_parts(lines: [Line], whole: Glyph) -> List<Glyph> {
+  if lines.first_where(line => line.glyph == whole) is some(line) { line.parts } else { [] }
+}
+
+pub fn leads_to(lines: [Line], from: Glyph, to: Glyph) -> Bool {
+  var reached = Set.of([from])
+  for _ in Glyph.all {
+    for glyph in reached.keys() { reached.extend(written_parts(lines, glyph)) }
+  }
+
+  reached.has(to)
+}
+
+pub fn kept_parts(lines: [Line], whole: Glyph) -> List<Glyph> {
+  written_parts(lines, whole).filter(part => not leads_to(lines, part, whole))
+}
