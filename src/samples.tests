@@ -50,3 +50,16 @@ pub fn leads_to(lines: [Line], from: Glyph, to: Glyph) -> Bool {
 pub fn kept_parts(lines: [Line], whole: Glyph) -> List<Glyph> {
   written_parts(lines, whole).filter(part => not leads_to(lines, part, whole))
 }
+
+// The nth of a long run of distinct characters.
+pub fn nth_glyph(n: Int) -> Char { Char.of(u32(0x20000 + n)) else panic("it's a character") }
+
+// Each character is made of the one before it, repeated so many times.
+pub fn tower(height: Int, repeats: Size) -> Text {
+  var file = "{nth_glyph(0)} | | level 0 |\n"
+  for level in 1..=height {
+    file.add("{nth_glyph(level)} | | level {level} | {"{nth_glyph(level - 1)}".repeat(repeats)}\n")
+  }
+
+  file
+}

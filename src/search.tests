@@ -1,0 +1,109 @@
+import ./linking
+import ./samples { Glyph, Line, glyphs_of, id_of, nth_glyph, orchard }
+
+fn picking(file: Str, parts: Str) -> Search {
+  var search = Search.new(linking.load(file, "").dictionary)
+  for part in parts.chars { expect search.add(id_of(search.known.value, "{part}")) }
+  search
+}
+
+fn Search.listed(self) -> Text { glyphs_of(@known.value, @candidates) }
+fn Search.offered(self) -> Text { glyphs_of(@known.value, @palette) }
+
+test "at first every entry is listed, simplest first, and every part is offered, commonest first" {
+  search = picking(orchard, "")
+  expect search.listed() == "木口士山杏林吉品森桔" and search.offered() == "木口林吉士"
+}
+
+test "a tree and a mouth are found at any depth" {
+  search = picking(orchard, "木口")
+  expect search.listed() == "杏桔" and search.offered() == "吉士"
+}
+
+test "a part that's picked again has to be there again" {
+  expect picking(orchard, "木").listed() == "木杏林森桔"
+  expect picking(orchard, "木木").listed() == "林森"
+  expect picking(orchard, "木木木").listed() == "森"
+  expect picking(orchard, "木木木").offered() == "林"
+}
+
+test "a part that would leave nothing is refused" {
+  var search = picking(orchard, "木木")
+  expect not search.add(id_of(search.known.value, "口")) and search.listed() == "林森"
+}
+
+test "any pick can be dropped" {
+  var search = picking(orchard, "木口士")
+  search.drop(0)
+  expect search.listed() == "吉桔"
+  search.clear()
+  expect search.picks.is_empty() and search.candidates.size == 10
+}
+
+test "a part with no entry can be picked, but isn't a candidate" {
+  expect picking("林 | lín | woods | 木 木", "木").listed() == "林"
+}
+
+test "an empty file has no candidates and no parts" {
+  expect picking("", "").listed() == "" and picking("", "").offered() == ""
+}
+
+test "a part is found thousands of levels down" {
+  expect picking(samples.tower(3000, 1), "{nth_glyph(0)}").candidates.size == 3001
+}
+
+test "a part that's there 2^200 times can be counted" {
+  search = picking(samples.tower(200, 2), "{nth_glyph(0)}".repeat(5))
+  expect search.candidates.size == 198 and search.listed().starts_with("{nth_glyph(3)}")
+}
+
+// The model writes every character out in full, and counts what it sees.
+fn expanded(lines: [Line], whole: Glyph) -> List<Glyph> {
+  samples.kept_parts(lines, whole).flat_map(part => expanded(lines, part)) + [whole]
+}
+
+fn model_candidates(lines: [Line], picks: [Glyph]) -> List<Glyph> {
+  Glyph.all.filter(whole => {
+    pieces = expanded(lines, whole)
+    lines.any(line => line.glyph == whole)
+      and picks.all(
+        part => pieces.count(piece => piece == part) >= picks.count(pick => pick == part)
+      )
+  })
+}
+
+fn model_palette(lines: [Line], picks: [Glyph]) -> List<Glyph> {
+  Glyph.all.filter(
+    part => Glyph.all.any(whole => samples.kept_parts(lines, whole).has(part))
+      and not model_candidates(lines, picks + [part]).is_empty()
+  )
+}
+
+fn names(glyphs: [Glyph]) -> List<Text> { glyphs.map(glyph => "{glyph.name}") }
+
+type Step = add(u8) | drop(u8)
+type Steps = List<Step> where it.size <= 12
+
+test "the candidates and the palette agree with the model" (lines: List<Line>, steps: Steps) {
+  var search = picking(samples.file_of(lines), ""), picks = List<Glyph>()
+  for step in steps {
+    offers = model_palette(lines, picks)
+    match step {
+      :add(choice) => if not offers.is_empty() {
+        part = offers[choice % offers.size]
+        expect search.add(id_of(search.known.value, part.name))
+        picks.push(part)
+      }
+      :drop(choice) => if not picks.is_empty() {
+        search.drop(choice % picks.size)
+        picks.remove(choice % picks.size)
+      }
+    }
+
+    characters = search.known.characters
+    expect search.candidates.map(id => characters[id].glyph).sorted()
+      == names(model_candidates(lines, picks))
+    expect search.palette.map(id => characters[id].glyph).sorted()
+      == names(model_palette(lines, picks))
+  }
+}
