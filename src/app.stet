@@ -16,6 +16,8 @@ pub fn App.character(self, id: Id) -> read Character { @search.known.characters[
 
 pub fn App.highlighted_part(self) -> Id? { @search.palette.get(@part_cursor) }
 
+pub fn App.highlighted_candidate(self) -> Id? { @search.candidates.get(@candidate_cursor) }
+
 pub fn App.add_highlighted_part(edit self) {
   part = @highlighted_part() else return
   if not @search.add(part) { panic("the palette shows only what the search offers") }

@@ -3,20 +3,26 @@ import unicode
 import extra/term_ui as ui
 import extra/tui { Run, Style }
 import ./app { App }
-import ./dictionary { Character }
+import ./breakdown
+import ./dictionary { Character, Id }
 
 // The least room for a part's glyph, its name and the gap after it.
 const tile_width = 16
 
 const muted = Style { dim: true }
 const picked = Style { color: :green, bold: true }
+const warning = Style { color: :red }
 const pinyin = Style { color: :yellow }
 
 // This runs again after every key, so change the state only inside a handler.
 pub fn show(edit state: App) {
   picks_panel(edit state)
   palette_panel(edit state)
-  candidates_panel(edit state)
+  ui.row(height: :weighted(3), () => {
+    candidates_panel(edit state)
+    details_panel(state)
+  })
+
   ui.label(help(), style: muted)
 
   ui.autofocus("palette")
@@ -85,7 +91,7 @@ fn part_tile(part: Character, style: Style) {
 
 fn candidates_panel(edit state: App) {
   candidates = state.search.candidates
-  ui.panel("Candidates ({candidates.size})", height: :weighted(3), () => {
+  ui.panel("Candidates ({candidates.size})", width: :weighted(2), () => {
     state.candidate_cursor = ui.list(
       "candidates",
       candidates.size,
@@ -101,6 +107,48 @@ fn candidates_panel(edit state: App) {
       },
     )
   })
+}
+
+fn details_panel(state: App) {
+  ui.panel("Details", width: :weighted(3), padding: (1, 0), () => {
+    id = state.highlighted_candidate()
+      else return ui.text("There are no characters to show.", style: muted)
+
+    // Each candidate is a component, so that it starts scrolled to the top.
+    ui.component("{id}", () => details(state, id))
+  })
+}
+
+// The heading scrolls with the tree, so that a long meaning can't crowd the tree out.
+fn details(state: App, id: Id) {
+  tree = breakdown.rows(state.search.known.value, id)
+  ui.with_size((width, _) => ui.scroll_list("details", tree.size, at => {
+    if at == 0 { heading(state.character(id)) }
+    tree_row(state, tree[at], breakdown.branches(tree, at, width / 2))
+  }))
+}
+
+fn heading(character: Character) {
+  ui.styled_text([
+    Run { text: "{glyph_cell(character)} ", style: Style { bold: true } },
+    Run { text: character.reading, style: pinyin },
+  ])
+  ui.text(character.meaning)
+  ui.separator()
+}
+
+fn tree_row(state: App, row: breakdown.Row, branches: Str) {
+  part = state.character(row.id)
+  style = if state.search.picks.has(row.id) { picked } else { Style {} }
+  var runs: List<Run> = [
+    Run { text: branches, style: muted },
+    Run { text: glyph_cell(part), style },
+  ]
+  if not part.reading.is_empty() { runs.push(Run { text: " {part.reading}", style: pinyin }) }
+  runs.push(Run { text: " {part.name()}", style })
+  if part.status is :circular { runs.push(Run { text: " (circular)", style: warning }) }
+  if row.is_repeat { runs.push(Run { text: " (as above)", style: muted }) }
+  ui.styled_text(runs, wraps: false)
 }
 
 // Most glyphs are two columns wide. A narrow one is padded, so that what follows it lines up.

@@ -4,6 +4,8 @@ import ./linking
 import ./samples { glyphs_of, orchard }
 
 const right = "\x1b[C"
+const up = "\x1b[A"
+const end = "\x1b[F"
 const down = "\x1b[B"
 const back_tab = "\x1b[Z"
 const backspace = "\x7f"
@@ -61,6 +63,40 @@ test "an earlier pick can be dropped, and the keys go back to the palette after 
   expect picks_after("\r{back_tab}\r{right}\r") == "口"
 }
 
+// The rows inside the Details panel of an 80-column screen, without the blank ones.
+fn details_in(frame: Frame) -> List<Text> {
+  rows = frame.text().lines().filter_map(line => line.cut_text("││").1 else line.cut_text("┃│").1)
+  rows
+    .map(row => "{row.trim_suffix("│").trim_suffix("┃ ").trim_prefix(" ").trim_end()}")
+    .filter(row => not row.is_empty() and not row.starts_with("─"))
+}
+
+test "the highlighted candidate shows its reading, its meaning and its tree" {
+  var screen = Screen(orchard)
+  expect details_in(screen.press("")) == ["木 mù", "tree; wood", "木 mù tree"]
+  expect details_in(screen.press("\r{right}\r\t{down}")) == [
+    "桔 jú",
+    "tangerine",
+    "桔 jú tangerine",
+    "├─ 木 mù tree",
+    "└─ 吉 jí lucky",
+    "   ├─ 士 shì scholar",
+    "   └─ 口 kǒu mouth",
+  ]
+  expect details_in(screen.press(backspace))[0] == "木 mù"
+}
+
+test "the tree marks what's circular or has no entry" {
+  var screen = Screen("回 | huí | return | 回 口")
+  expect details_in(screen.press(""))[2..] == ["回 huí return (circular)", "└─ 口 (no entry)"]
+}
+
+test "a tall tree scrolls, and the next one starts at its top" {
+  var screen = Screen(samples.tower(40, 1))
+  expect details_in(screen.press("\t{end}\t{end}")).last()?.ends_with("level 0") == true
+  expect details_in(screen.press("{back_tab}{up}"))[1] == "level 39"
+}
+
 test "an empty file leaves the keys harmless" {
   expect text_after("\r{down}\t\r{backspace}c", "").contains("Candidates (0)")
 }
@@ -90,5 +126,18 @@ test "no keys or clicks lead to an empty list, on a screen of any size" (
     screen.session.send_event(events[choice % events.size])
     _ = screen.press("")
     expect screen.state.candidate_cursor < screen.state.search.candidates.size
+  }
+}
+
+test "the details are always those of the highlighted candidate" (choices: Choices) {
+  var screen = Screen(orchard)
+  _ = screen.press("")
+  for choice in choices {
+    events = screen.session.active_events()
+    screen.session.send_event(events[choice % events.size])
+    frame = screen.press("")
+    candidate =
+      screen.state.character(screen.state.search.candidates[screen.state.candidate_cursor])
+    expect details_in(frame)[..2] == ["{candidate.glyph} {candidate.reading}", candidate.meaning]
   }
 }
