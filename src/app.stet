@@ -1,16 +1,23 @@
 // The state of the interface, and what the user can do to it.
-import ./dictionary { Character, Dictionary, Id }
+import ./dictionary { Character, Id }
+import ./linking { Loaded }
+import ./problems { Problem }
 import ./search { Search }
 
 // Each cursor is a position in its list, or 0 if that's empty.
 pub type App {
   pub readonly search: Search,
+  // The state is copied for each key, and this list may be long.
+  pub readonly problems: Frozen<List<Problem>>,
+  pub is_showing_problems: Bool = false,
   pub part_cursor: Size = 0,
   pub pick_cursor: Size = 0,
   pub candidate_cursor: Size = 0,
 }
 
-pub fn App.new(take known: Dictionary) -> App { App { search: Search.new(known) } }
+pub fn App.new(take loaded: Loaded) -> App {
+  App { search: Search.new(loaded.dictionary), problems: Frozen.of(loaded.problems) }
+}
 
 pub fn App.character(self, id: Id) -> read Character { @search.known.characters[id] }
 

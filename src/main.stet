@@ -16,6 +16,7 @@ import ./view
 data Options {
   file: cli.File?,
   no_starter: Bool,  // leave out the starter set
+  check: Bool,       // list the file's problems and exit, with 1 if it has any
 } where file is not none or not no_starter, "--no-starter needs a FILE"
 
 Options is cli.Cli { file as "FILE" }
@@ -26,6 +27,11 @@ const time_to_stop = 5s
 fn load(options: Options) -> Loaded {
   own = if options.file is some(file) { io.read(file.path()) } else { List<u8>() }
   linking.load(own, if options.no_starter { "".bytes } else { starter.file })
+}
+
+fn print_problems(loaded: Loaded) -> u8 {
+  for problem in loaded.problems { Console.print(problem.message()) }
+  if loaded.problems.is_empty() { 0 } else { 1 }
 }
 
 // Takes over the terminal, runs the view until it ends, and then puts the terminal back.
@@ -44,7 +50,9 @@ fn run_on_screen(edit app: App) -> ui.Ending {
 fn main() -> u8 {
   options = cli.read<Options>("hanzi") catch e { return cli.report(e) }
   loaded = load(options) catch e { return io.report(2, "hanzi: {e}") }
-  var app = App.new(loaded.dictionary)
+  if options.check { return print_problems(loaded) }
+
+  var app = App.new(loaded)
   ending = run_on_screen(edit app) catch e {
     return io.report(2, "hanzi: can't use the terminal: {e}")
   }

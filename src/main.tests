@@ -60,3 +60,14 @@ test "--no-starter needs a file" {
   Env.arguments = ["--no-starter"]
   expect main() == 2
 }
+
+test "--check lists the problems, and needs no terminal" {
+  run_as_written()
+  Terminal.attached = false
+  Env.arguments = ["--check", "mine.txt"]
+  Fs.files["mine.txt"] = copy "呆 | dāi | dull | 口 木".bytes
+  expect main() == 0 and Stdout.out == ""
+
+  Fs.files["mine.txt"] = copy "呆 | dāi | dull | 口 呆".bytes
+  expect main() == 1 and Stdout.out == "line 1: 呆 is circular, so its part 呆 is left out\n"
+}

@@ -23,12 +23,14 @@ pub fn show(edit state: App) {
     details_panel(state)
   })
 
+  problems_notice(edit state)
   ui.label(help(), style: muted)
 
   ui.autofocus("palette")
   if ui.is_pressed(:backspace) { state.drop_last_pick() }
   if ui.is_pressed(:char('c')) { state.clear_picks() }
   if ui.is_pressed(:char('q')) { ui.quit() }
+  if state.is_showing_problems { problems_dialog(edit state) }
 }
 
 fn help() -> Text {
@@ -149,6 +151,26 @@ fn tree_row(state: App, row: breakdown.Row, branches: Str) {
   if part.status is :circular { runs.push(Run { text: " (circular)", style: warning }) }
   if row.is_repeat { runs.push(Run { text: " (as above)", style: muted }) }
   ui.styled_text(runs, wraps: false)
+}
+
+fn problems_notice(edit state: App) {
+  count = state.problems.value.size
+  if count == 0 { return }
+  ui.label(
+    " Your file has {count.with_noun("problem", "problems")}. Press p for the list.",
+    style: warning,
+  )
+  if ui.is_pressed(:char('p')) { state.is_showing_problems = true }
+}
+
+fn problems_dialog(edit state: App) {
+  found = state.problems.value
+  ui.dialog("problems", "Problems in your file", width: :percent(90), height: :percent(80), () => {
+    ui.scroll_list("problem list", found.size, index => ui.text(found[index].message()))
+    ui.label("Arrows scroll  Esc close  q quit", style: muted)
+    if ui.is_pressed(:escape) or ui.is_pressed(:char('p')) { state.is_showing_problems = false }
+    if ui.is_pressed(:char('q')) { ui.quit() }
+  })
 }
 
 // Most glyphs are two columns wide. A narrow one is padded, so that what follows it lines up.

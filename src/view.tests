@@ -13,7 +13,7 @@ const backspace = "\x7f"
 type Screen { state: App, session: ui.Session }
 
 fn Screen.new(file: Str, size: (Int, Int) = (80, 24)) -> Screen {
-  Screen { state: App.new(linking.load(file, "").dictionary), session: ui.Session.new(size) }
+  Screen { state: App.new(linking.load(file, "")), session: ui.Session.new(size) }
 }
 
 fn Screen.press(edit self, keys: Str) -> Frame {
@@ -95,6 +95,20 @@ test "a tall tree scrolls, and the next one starts at its top" {
   var screen = Screen(samples.tower(40, 1))
   expect details_in(screen.press("\t{end}\t{end}")).last()?.ends_with("level 0") == true
   expect details_in(screen.press("{back_tab}{up}"))[1] == "level 39"
+}
+
+test "problems are announced and listed, and the rest of the file still works" {
+  var screen = Screen("oops\n回 | huí | return | 回 口\n{orchard}")
+  expect screen.press("").text().contains("Your file has 2 problems.")
+  listed = screen.press("p").text()
+  expect listed.contains("line 1: skipped") and listed.contains("line 2: 回 is circular")
+  expect not screen.press("\x1b").text().contains("line 1")
+  expect screen.press("{right}\r").text().contains("回 huí    return") and screen.picks() == "口"
+}
+
+test "the last of many problems can be reached, and a sound file has no notice" {
+  expect text_after("p{end}", "oops\n".repeat(99)).contains("line 99:")
+  expect not text_after("p").contains("roblem")
 }
 
 test "an empty file leaves the keys harmless" {
