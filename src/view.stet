@@ -1,7 +1,7 @@
 // What the screen shows, and what each key does.
 import unicode
 import extra/term_ui as ui
-import extra/tui { Run, Style }
+import extra/tui { Event, Run, Style }
 import ./app { App }
 import ./breakdown
 import ./dictionary { Character, Id }
@@ -24,16 +24,47 @@ pub fn show(edit state: App) {
   })
 
   problems_notice(edit state)
-  ui.label(help(), style: muted)
+  ui.label(help(state), style: muted)
 
   ui.autofocus("palette")
+  is_in_palette = ui.has_focus("palette")
+  if ui.has_changed("focus", "{is_in_palette}") and not is_in_palette { state.stop_finding() }
+
+  ui.intercept_keys(event => type_query(edit state, event))
+  if ui.is_pressed(:char('/')) {
+    state.find_parts("")
+    ui.focus("palette")
+  }
+
   if ui.is_pressed(:backspace) { state.drop_last_pick() }
   if ui.is_pressed(:char('c')) { state.clear_picks() }
   if ui.is_pressed(:char('q')) { ui.quit() }
   if state.is_showing_problems { problems_dialog(edit state) }
 }
 
-fn help() -> Text {
+// While a name is being typed, letters aren't commands. Returns whether it used the event.
+fn type_query(edit state: App, event: Event) -> Bool {
+  var query = copy (state.query else return false)
+  match event {
+    :key(:char(char), :plain) => state.find_parts("{query}{char}")
+    :paste(text) => state.find_parts(query + unicode.words(text).join(" "))
+    :key(:backspace, _) => if query.pop() is none {
+      state.stop_finding()
+    } else {
+      state.find_parts(query)
+    }
+    :key(:escape, _) => state.stop_finding()
+    else => return false
+  }
+
+  true
+}
+
+fn help(state: App) -> Text {
+  if state.query is not none {
+    return " Type a name or a reading  Arrows move  Enter add  Esc cancel"
+  }
+
   action = if ui.has_focus("palette") {
     "Enter add  "
   } else if ui.has_focus("picks") {
@@ -42,7 +73,7 @@ fn help() -> Text {
     ""
   }
 
-  " Arrows move  {action}Bksp drop last  Tab pane  c clear  q quit"
+  " Arrows move  {action}Bksp drop last  Tab pane  / find  c clear  q quit"
 }
 
 fn is_chosen() -> Bool { ui.is_pressed(:enter) or ui.is_pressed(:char(' ')) }
@@ -64,9 +95,15 @@ fn picks_panel(edit state: App) {
 }
 
 fn palette_panel(edit state: App) {
-  parts = state.search.palette
-  ui.panel("Parts ({parts.size})", height: :weighted(2), () => {
-    if parts.is_empty() { ui.label("No part can be added.", style: muted) }
+  parts = state.shown_parts
+  typed = if state.query is some(query) { " matching: {query}_" } else { "" }
+  ui.panel("Parts ({parts.size}){typed}", height: :weighted(2), () => {
+    if state.search.palette.is_empty() {
+      ui.label("No part can be added.", style: muted)
+    } else if parts.is_empty() {
+      ui.label("No part by that name can be added.", style: muted)
+    }
+
     state.part_cursor = tiles("palette", parts.size, state.part_cursor, index => {
       is_picked = state.search.picks.has(parts[index])
       part_tile(state.character(parts[index]), if is_picked { picked } else { Style {} })

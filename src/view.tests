@@ -111,6 +111,36 @@ test "the last of many problems can be reached, and a sound file has no notice" 
   expect not text_after("p").contains("roblem")
 }
 
+test "a part can be found by its name, a later meaning, its reading or its glyph" {
+  typed = each("scholar", "SCH", "shi", "shì", "士", "\x1b[200~士\n\x1b[201~")
+  expect picks_after("/{typed}\r") == "士"
+  expect picks_after("/wood{right}\r") == "林"
+  expect picks_after("/tree\r/mouth\r") == "木口"
+}
+
+test "an exact name comes before an earlier part that only contains it" {
+  var screen = Screen("心 | xīn | heart |\n耳 | ěr | ear |\n恥 | chǐ | shame | 耳 心")
+  expect ui.highlighted_text(screen.press("/ear")).trim() == "耳 ear"
+}
+
+test "a name doesn't bring back a part that would leave nothing" {
+  expect text_after("\r\r/mouth\r").contains("No part by that name can be added.")
+  expect picks_after("\r\r/mouth\r") == "木木"
+}
+
+test "keys aren't commands while a name is typed" {
+  var screen = Screen(orchard)
+  expect screen.press("\r/cq 木{backspace}").text().contains("matching: cq _")
+  expect screen.picks() == "木" and not screen.session.has_quit()
+}
+
+test "Esc, Tab, or Backspace with nothing typed brings the whole palette back" {
+  keys = each("\x1b", "\t", "\x7f\x7f")
+  expect text_after("/m{keys}").contains("Parts (5) ─")
+}
+
+test "a name can be typed from any pane" { expect picks_after("\t/mouth\r") == "口" }
+
 test "an empty file leaves the keys harmless" {
   expect text_after("\r{down}\t\r{backspace}c", "").contains("Candidates (0)")
 }
