@@ -1,4 +1,5 @@
 // The characters and what they're made of, with no circles.
+part dictionary_proofs
 
 // A position in `Dictionary.characters`.
 pub type Id = Size
@@ -33,16 +34,48 @@ pub type Dictionary {
   // For each character, how many rows its fully expanded tree would have.
   pub readonly complexities: List<Int>,
 }
-  where use_counts.size == characters.size,
-    complexities.size == characters.size,
-    are_parts_first(characters)
+  claim @use_counts.size == @characters.size and @complexities.size == @characters.size
+  claim are_parts_first(@characters)
+  claim every id in 0..@characters.size { (@use_counts[id] > 0) == is_part(@characters, id) }
 
-fn are_parts_first(characters: [Character]) -> Bool {
+pub fn are_parts_first(characters: [Character]) -> Bool {
   every id in 0..characters.size { characters[id].parts.all(part => part < id) }
+}
+
+pub spec fn is_part(characters: [Character], id: Int) -> Bool {
+  any whole in 0..characters.size { characters[whole].parts.any(part => part == id) }
+}
+
+// How many times `part` appears in the fully expanded tree of `whole`, counting its root.
+pub spec fn occurrences(characters: [Character], whole: Int, part: Int) -> Int {
+  claim result >= 0
+  decreases (max(whole, 0), 1, 0)
+
+  if not 0 <= whole < characters.size { return 0 }
+  own = if whole == part { 1 } else { 0 }
+  own + occurrences_among(characters, characters[whole].parts, whole, part)
+}
+
+// The total over some immediate parts of `whole`. In a Dictionary they all come before it, so that
+// test only shows that the recursion ends.
+spec fn occurrences_among(characters: [Character], inners: [Id], whole: Int, part: Int) -> Int {
+  claim result >= 0
+  decreases (max(whole, 0), 0, inners.size)
+
+  last = inners.last() else return 0
+  rest = occurrences_among(characters, inners[..inners.size - 1], whole, part)
+  if last < whole { rest + occurrences(characters, last, part) } else { rest }
+}
+
+pub spec fn is_within_marked(characters: [Character], is_marked: [Bool], part: Int) -> Bool {
+  any whole in 0..is_marked.size {
+    is_marked[whole] and occurrences(characters, whole, part) > 0
+  }
 }
 
 pub fn Dictionary.new(take characters: List<Character>) -> Dictionary {
   require are_parts_first(characters)
+  claim result.characters == characters
 
   Dictionary { use_counts: count_uses(characters), complexities: measure(characters), characters }
 }
@@ -50,6 +83,9 @@ pub fn Dictionary.new(take characters: List<Character>) -> Dictionary {
 pub fn Dictionary.size(self) -> Size { @characters.size }
 
 fn count_uses(characters: [Character]) -> List<Size> {
+  claim result.size == characters.size
+  claim every id in 0..characters.size { (result[id] > 0) == is_part(characters, id) }
+
   var counts = List<Size>.filled(characters.size, 0)
   for character in characters {
     for part in Set.of(character.parts) { counts[part] += 1 }
@@ -61,6 +97,8 @@ fn count_uses(characters: [Character]) -> List<Size> {
 // A tree can double with each line of the file. These numbers only order the candidates, so trees
 // that are too large to count can tie for last place.
 fn measure(characters: [Character]) -> List<Int> {
+  claim result.size == characters.size
+
   var complexities = List<Int>()
   for character in characters {
     var total = 1
@@ -74,11 +112,28 @@ fn measure(characters: [Character]) -> List<Int> {
 // Says of each character whether it contains `part` at least `times` times, at any depth. A
 // character contains itself once.
 pub fn Dictionary.containing(self, part: Id, times: Size) -> List<Bool> {
+  claim result.size == @characters.size
+  claim every id in 0..@characters.size {
+    result[id] == (occurrences(@characters, id, part) >= times)
+  }
+
   // Counting stops at `times`, since a full count could overflow.
   var counts = List<Size>()
   for id, character in @characters {
-    var count = if id == part { min(1, times) } else { 0 }
-    for inner in character.parts { count = min(count + counts[inner], times) }
+    invariant counts.size == id
+    invariant every done in 0..id {
+      counts[done] == min(occurrences(@characters, done, part), times)
+    }
+
+    own = if id == part { 1 } else { 0 }
+    var count = min(own, times)
+    for at, inner in character.parts {
+      invariant count
+        == min(times, own + occurrences_among(@characters, character.parts[..at], id, part))
+
+      count = min(count + counts[inner], times)
+    }
+
     counts.push(count)
   }
 
@@ -88,12 +143,51 @@ pub fn Dictionary.containing(self, part: Id, times: Size) -> List<Bool> {
 // Says of each character whether any of the marked ones contains it, at any depth.
 pub fn Dictionary.contained_in(self, is_marked: [Bool]) -> List<Bool> {
   require is_marked.size == @characters.size
+  claim result.size == @characters.size
+  claim every id in 0..@characters.size {
+    result[id] == is_within_marked(@characters, is_marked, id)
+  }
 
   var is_inside = copy is_marked
   for id in reverse 0..@characters.size {
-    if is_inside[id] {
-      for part in @characters[id].parts { is_inside[part] = true }
+    invariant is_inside.size == @characters.size
+    invariant every other in 0..@characters.size {
+      if is_marked[other] { is_inside[other] }
     }
+
+    invariant every other in 0..@characters.size {
+      if is_inside[other] { is_within_marked(@characters, is_marked, other) }
+    }
+
+    invariant every whole in id..@characters.size {
+      if is_inside[whole] { @characters[whole].parts.all(part => is_inside[part]) }
+    }
+
+    if is_inside[id] {
+      prove every part in @characters[id].parts {
+        is_within_marked(@characters, is_marked, part)
+      } by {
+        parts_are_within(@characters, is_marked, id, part)
+      }
+
+      spec before = is_inside
+      for at, part in @characters[id].parts {
+        invariant is_inside.size == before.size
+        invariant every other in 0..before.size {
+          is_inside[other] == (before[other] or @characters[id].parts[..at].has(other))
+        }
+
+        is_inside[part] = true
+      }
+    }
+  }
+
+  prove every whole in 0..@characters.size {
+    every part in 0..@characters.size {
+      if is_inside[whole] and occurrences(@characters, whole, part) > 0 { is_inside[part] }
+    }
+  } by {
+    marks_reach_down(@characters, is_inside, whole, part)
   }
 
   is_inside
