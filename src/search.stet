@@ -1,6 +1,6 @@
 // The parts that have been picked, the candidates that have them all, and the parts that could be
 // added next. Each change takes a few passes over the dictionary for each different pick.
-import ./dictionary { Dictionary, Id }
+import ./dictionary { Character, Dictionary, Id, is_part, occurrences }
 
 pub type Search {
   pub readonly known: Frozen<Dictionary>,
@@ -11,11 +11,52 @@ pub type Search {
   // The most widely used come first. That doesn't depend on the picks, so parts keep their order.
   pub readonly palette: List<Id>,
 }
+  // The candidates are exactly the characters that have every pick, as often as it was picked.
+  claim every id: Id {
+    @candidates.has(id) == is_match(@known.characters, @picks, id)
+  }
+  // The palette has exactly the parts that would leave a candidate.
+  claim every part: Id {
+    @palette.has(part)
+      == (is_part(@known.characters, part) and has_match(@known.characters, @picks + [part]))
+  }
+  // Adding and dropping parts, in any order, never leads to an empty list.
+  claim @picks.is_empty() or not @candidates.is_empty()
 
-pub fn Search.new(take known: Dictionary) -> Search { Search.of(Frozen.of(known), []) }
+spec fn is_match(characters: [Character], picks: [Id], id: Int) -> Bool {
+  0 <= id < characters.size and characters[id].status is not :undefined and every part in picks {
+    occurrences(characters, id, part) >= picks.count(pick => pick == part)
+  }
+}
+
+spec fn has_match(characters: [Character], picks: [Id]) -> Bool {
+  any id in 0..characters.size { is_match(characters, picks, id) }
+}
+
+// One more pick keeps the matches that have that part once more.
+proof fn one_more_pick(characters: [Character], picks: [Id], part: Id, id: Int) {
+  claim is_match(characters, picks + [part], id)
+    == (is_match(characters, picks, id)
+      and occurrences(characters, id, part) > picks.count(pick => pick == part))
+}
+
+proof fn one_less_pick(characters: [Character], picks: [Id], index: Size, id: Int) {
+  require index < picks.size
+  claim if is_match(characters, picks, id) { is_match(characters, picks.without(index), id) }
+}
+
+pub fn Search.new(take known: Dictionary) -> Search {
+  claim result.picks.is_empty() and result.known.characters == known.characters
+
+  Search.of(Frozen.of(known), [])
+}
 
 // Returns false if the palette doesn't offer this part.
 pub fn Search.add(edit self, part: Id) -> Bool {
+  claim result == (old @palette).has(part)
+  claim @picks == if result { old @picks + [part] } else { old @picks }
+  claim @known == old @known
+
   if not @palette.has(part) { return false }
   self = Search.of(@known, @picks + [part])
   true
@@ -23,15 +64,29 @@ pub fn Search.add(edit self, part: Id) -> Bool {
 
 pub fn Search.drop(edit self, index: Size) {
   require index < @picks.size
+  claim @picks == (old @picks).without(index)
+  claim @known == old @known
 
+  prove every id in @candidates { is_match(@known.characters, @picks.without(index), id) } by {
+    one_less_pick(@known.characters, @picks, index, id)
+  }
+
+  prove is_match(@known.characters, @picks.without(index), @candidates[0])
   var picks = copy @picks
   picks.remove(index)
   self = Search.of(@known, picks)
 }
 
-pub fn Search.clear(edit self) { self = Search.of(@known, []) }
+pub fn Search.clear(edit self) {
+  claim @picks.is_empty() and @known == old @known
+
+  self = Search.of(@known, [])
+}
 
 fn Search.of(take known: Frozen<Dictionary>, take picks: List<Id>) -> Search {
+  proved require picks.is_empty() or has_match(known.characters, picks)
+  claim result.picks == picks and result.known == known
+
   is_candidate = mark_candidates(known.value, picks)
   var candidates = marked_ids(is_candidate)
   var palette = marked_ids(mark_offers(known.value, picks, is_candidate))
@@ -41,8 +96,19 @@ fn Search.of(take known: Frozen<Dictionary>, take picks: List<Id>) -> Search {
 }
 
 fn mark_candidates(known: Dictionary, picks: [Id]) -> List<Bool> {
+  claim result.size == known.size()
+  claim every id in 0..known.size() { result[id] == is_match(known.characters, picks, id) }
+
   var is_candidate = known.characters.map(character => character.status is not :undefined)
   for index, part in picks {
+    invariant is_candidate.size == known.size()
+    invariant every id in 0..known.size() {
+      is_candidate[id]
+        == (known.characters[id].status is not :undefined and every done in picks[..index] {
+          occurrences(known.characters, id, done) >= picks.count(pick => pick == done)
+        })
+    }
+
     if picks[..index].has(part) { continue }
     has_enough = known.containing(part, picks.count(pick => pick == part))
     is_candidate = List.filled_by(known.size(), id => is_candidate[id] and has_enough[id])
@@ -52,18 +118,56 @@ fn mark_candidates(known: Dictionary, picks: [Id]) -> List<Bool> {
 }
 
 fn mark_offers(known: Dictionary, picks: [Id], is_candidate: [Bool]) -> List<Bool> {
+  proved require is_candidate.size == known.size()
+  proved require every id in 0..known.size() {
+    is_candidate[id] == is_match(known.characters, picks, id)
+  }
+
+  claim result.size == known.size()
+  claim every part in 0..known.size() {
+    result[part]
+      == (is_part(known.characters, part) and has_match(known.characters, picks + [part]))
+  }
+
+  prove every part in 0..known.size() {
+    every id in 0..known.size() {
+      is_match(known.characters, picks + [part], id)
+        == (is_candidate[id]
+          and occurrences(known.characters, id, part) > picks.count(pick => pick == part))
+    }
+  } by {
+    one_more_pick(known.characters, picks, part, id)
+  }
+
   // A new part only has to be somewhere in a candidate, but a repeat has to be there once more.
   var leaves_one = known.contained_in(is_candidate)
   for index, part in picks {
+    invariant leaves_one.size == known.size()
+    invariant every other in 0..known.size() {
+      if picks[..index].has(other) or not picks.has(other) {
+        leaves_one[other] == has_match(known.characters, picks + [other])
+      }
+    }
+
     if picks[..index].has(part) { continue }
     has_another = known.containing(part, picks.count(pick => pick == part) + 1)
-    leaves_one[part] = any id in 0..known.size() { is_candidate[id] and has_another[id] }
+    prove every id in 0..known.size() {
+      (is_candidate[id] and has_another[id]) == is_match(known.characters, picks + [part], id)
+    } by {
+      one_more_pick(known.characters, picks, part, id)
+    }
+
+    can_repeat = any id in 0..known.size() { is_candidate[id] and has_another[id] }
+    prove can_repeat == has_match(known.characters, picks + [part])
+    leaves_one[part] = can_repeat
   }
 
   List.filled_by(known.size(), id => leaves_one[id] and known.use_counts[id] > 0)
 }
 
 fn marked_ids(is_marked: [Bool]) -> List<Id> {
+  claim every id: Id { result.has(id) == (id < is_marked.size and is_marked[id]) }
+
   var ids = List<Id>()
   for id in 0..is_marked.size {
     if is_marked[id] { ids.push(id) }
