@@ -150,7 +150,6 @@ pub fn Dictionary.contained_in(self, is_marked: [Bool]) -> List<Bool> {
 
   var is_inside = copy is_marked
   for id in reverse 0..@characters.size {
-    invariant is_inside.size == @characters.size
     invariant every other in 0..@characters.size {
       if is_marked[other] { is_inside[other] }
     }
@@ -159,6 +158,8 @@ pub fn Dictionary.contained_in(self, is_marked: [Bool]) -> List<Bool> {
       if is_inside[other] { is_within_marked(@characters, is_marked, other) }
     }
 
+    // Whatever has been passed has handed its mark down. It can't be marked later, since the
+    // characters that remain come before it, and so can't have it as a part.
     invariant every whole in id..@characters.size {
       if is_inside[whole] { @characters[whole].parts.all(part => is_inside[part]) }
     }
@@ -172,7 +173,6 @@ pub fn Dictionary.contained_in(self, is_marked: [Bool]) -> List<Bool> {
 
       spec before = is_inside
       for at, part in @characters[id].parts {
-        invariant is_inside.size == before.size
         invariant every other in 0..before.size {
           is_inside[other] == (before[other] or @characters[id].parts[..at].has(other))
         }

@@ -7,18 +7,6 @@ proof fn occurs_through_parts(characters: [Character], whole: Int, part: Int) {
   claim (occurrences(characters, whole, part) > 0)
     == (whole == part
       or any inner in characters[whole].parts { occurrences(characters, inner, part) > 0 })
-
-  occurs_in_one(characters, characters[whole].parts, whole, part)
-}
-
-proof fn occurs_in_one(characters: [Character], inners: [Id], whole: Int, part: Int) {
-  require every inner in inners { inner < whole }
-  claim (occurrences_among(characters, inners, whole, part) > 0)
-    == any inner in inners { occurrences(characters, inner, part) > 0 }
-
-  if inners.size > 0 {
-    occurs_in_one(characters, inners[..inners.size - 1], whole, part)
-  }
 }
 
 proof fn parts_of_parts_occur(characters: [Character], whole: Int, middle: Int, part: Size) {
@@ -28,8 +16,6 @@ proof fn parts_of_parts_occur(characters: [Character], whole: Int, middle: Int, 
   decreases whole
 
   occurs_through_parts(characters, whole, middle)
-  occurs_through_parts(characters, whole, part)
-  occurs_through_parts(characters, part, part)
   prove every inner in characters[whole].parts {
     if occurrences(characters, inner, middle) > 0 { occurrences(characters, inner, part) > 0 }
   } by {
@@ -62,7 +48,6 @@ proof fn marks_reach_down(characters: [Character], marks: [Bool], whole: Int, pa
   claim if marks[whole] and occurrences(characters, whole, part) > 0 { marks[part] }
   decreases whole
 
-  occurs_through_parts(characters, whole, part)
   prove every inner in characters[whole].parts {
     if marks[inner] and occurrences(characters, inner, part) > 0 { marks[part] }
   } by {

@@ -40,11 +40,6 @@ proof fn one_more_pick(characters: [Character], picks: [Id], part: Id, id: Int) 
       and occurrences(characters, id, part) > picks.count(pick => pick == part))
 }
 
-proof fn one_less_pick(characters: [Character], picks: [Id], index: Size, id: Int) {
-  require index < picks.size
-  claim if is_match(characters, picks, id) { is_match(characters, picks.without(index), id) }
-}
-
 pub fn Search.new(take known: Dictionary) -> Search {
   claim result.picks.is_empty() and result.known.characters == known.characters
 
@@ -67,11 +62,9 @@ pub fn Search.drop(edit self, index: Size) {
   claim @picks == (old @picks).without(index)
   claim @known == old @known
 
-  prove every id in @candidates { is_match(@known.characters, @picks.without(index), id) } by {
-    one_less_pick(@known.characters, @picks, index, id)
-  }
+  // Dropping a pick loses no candidate, so the list can't become empty.
+  prove every id in @candidates { is_match(@known.characters, @picks.without(index), id) }
 
-  prove is_match(@known.characters, @picks.without(index), @candidates[0])
   var picks = copy @picks
   picks.remove(index)
   self = Search.of(@known, picks)
@@ -101,7 +94,6 @@ fn mark_candidates(known: Dictionary, picks: [Id]) -> List<Bool> {
 
   var is_candidate = known.characters.map(character => character.status is not :undefined)
   for index, part in picks {
-    invariant is_candidate.size == known.size()
     invariant every id in 0..known.size() {
       is_candidate[id]
         == (known.characters[id].status is not :undefined and every done in picks[..index] {
@@ -129,20 +121,9 @@ fn mark_offers(known: Dictionary, picks: [Id], is_candidate: [Bool]) -> List<Boo
       == (is_part(known.characters, part) and has_match(known.characters, picks + [part]))
   }
 
-  prove every part in 0..known.size() {
-    every id in 0..known.size() {
-      is_match(known.characters, picks + [part], id)
-        == (is_candidate[id]
-          and occurrences(known.characters, id, part) > picks.count(pick => pick == part))
-    }
-  } by {
-    one_more_pick(known.characters, picks, part, id)
-  }
-
   // A new part only has to be somewhere in a candidate, but a repeat has to be there once more.
   var leaves_one = known.contained_in(is_candidate)
   for index, part in picks {
-    invariant leaves_one.size == known.size()
     invariant every other in 0..known.size() {
       if picks[..index].has(other) or not picks.has(other) {
         leaves_one[other] == has_match(known.characters, picks + [other])
