@@ -141,6 +141,15 @@ test "Esc, Tab, or Backspace with nothing typed brings the whole palette back" {
 
 test "a name can be typed from any pane" { expect picks_after("\t/mouth\r") == "口" }
 
+test "a resize keeps the picks, the cursor and the focus" {
+  var screen = Screen(orchard)
+  _ = screen.press("\r{right}")
+  screen.session.resize((30, 12))
+  expect ui.highlighted_text(screen.press("")).trim() == "口 mouth"
+  _ = screen.press("\r")
+  expect screen.picks() == "木口"
+}
+
 test "an empty file leaves the keys harmless" {
   expect text_after("\r{down}\t\r{backspace}c", "").contains("Candidates (0)")
 }

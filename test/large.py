@@ -1,0 +1,65 @@
+#!/usr/bin/env python3
+"""Runs the built program on files with about as many characters as Unicode has Chinese ones."""
+import contextlib, fcntl, os, pty, select, struct, subprocess, termios, time
+
+PROGRAM = os.environ["PROGRAM"]
+COUNT = 100_000
+END = "\x1b[F"
+
+BLOCKS = [range(0x20000, 0x2FFFE), range(0x30000, 0x3FFFE)]
+GLYPHS = [chr(code) for block in BLOCKS for code in block][:COUNT]
+
+
+def write(name, parts_of):
+    with open(name, "w", encoding="utf-8") as file:
+        for n, glyph in enumerate(GLYPHS):
+            parts = " ".join(GLYPHS[part] for part in parts_of(n))
+            file.write(f"{glyph} | | number {n}. | {parts}\n")
+    return name
+
+
+def play(file, steps):
+    """Types each step's keys, and waits for its text to be drawn."""
+    terminal, far_end = pty.openpty()
+    fcntl.ioctl(terminal, termios.TIOCSWINSZ, struct.pack("HHHH", 30, 120, 0, 0))
+    child = subprocess.Popen([PROGRAM, "--no-starter", file], stdin=far_end, stdout=far_end)
+    os.close(far_end)
+    try:
+        for keys, text in steps:
+            os.write(terminal, keys.encode())
+            drawn, deadline = b"", time.monotonic() + 30
+            while text.encode() not in drawn:
+                assert time.monotonic() < deadline, f"{file}: {keys!r} didn't show {text!r}"
+                if select.select([terminal], [], [], 1)[0]:
+                    drawn += os.read(terminal, 1 << 16)
+
+        os.write(terminal, b"q")
+        with contextlib.suppress(OSError):  # Reading fails once the program has gone.
+            while select.select([terminal], [], [], 30)[0] and os.read(terminal, 1 << 16):
+                pass
+        assert child.wait(30) == 0
+    finally:
+        child.kill()
+
+
+# Each character is two of the one before, so the last has 2^99999 of the first.
+play(write("deep.txt", lambda n: [n - 1, n - 1] if n else []), [
+    ("", f"Candidates ({COUNT})"),
+    ("\r", "Picked (1)"),
+    ("\r\r", f"Candidates ({COUNT - 2})"),
+    ("\t" + END, f"number {COUNT - 1}."),
+    ("\t" + END, "(as above)"),
+])
+
+# The first character is made of all the others.
+play(write("wide.txt", lambda n: [] if n else range(1, COUNT)), [
+    ("", f"Parts ({COUNT - 1})"),
+    ("/number 777.\r", "Candidates (2)"),
+    ("\r", "Candidates (1)"),
+])
+
+# All the characters are in one circle.
+ring = write("ring.txt", lambda n: [n - 1])
+play(ring, [("", f"{COUNT:,} problems"), ("p" + END, f"line {COUNT}:")])
+check = subprocess.run([PROGRAM, "--check", ring], capture_output=True, timeout=60)
+assert check.returncode == 1 and check.stdout.count(b"is circular") == COUNT
