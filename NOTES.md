@@ -13,3 +13,17 @@
 4. Every circular or broken line in my file is reported with its number, and the other lines still work.
 5. The reading, meaning and tree on the screen are those of the highlighted candidate.
 6. Columns and borders stay lined up, whatever mix of wide and narrow characters my file has.
+
+## Other rules
+- The palette has only characters that are a part of some other character. Every entry is a candidate, including forms such as 氵 that never stand alone.
+- In the starter set a squeezed form has its full form as its only part, so picking 水 also finds 河.
+- Ties in either list go by the order of the lines, with the user's file before the starter set.
+- A circle that runs through the starter set is cut at the user's line. If the user's line for a starter character is skipped, the starter's entry stays.
+- Parts may be written with or without spaces between them, and the wide bar ｜ separates fields too. A line with a control character or an invisible glyph is broken.
+- Characters are compared as written, so the radical symbol ⽊ (U+2F4A) isn't 木.
+- After the picks change, the first candidate is highlighted. The palette's cursor goes to the part that was added or dropped, or to the first part if that one isn't offered.
+- Picked is one row, which scrolls to the newest pick when there are more than fit. Its title gives the count.
+- Finding a part by name ignores case and tone marks, and lists exact matches first. It ends when the picks change or the focus leaves the palette.
+- The tree shows picked parts in green. A compound part that recurs is expanded once, and marked "(as above)" after that. A row that's too deep to indent begins with its depth.
+- Widths are Unicode's. Those that it calls ambiguous, such as tone marks and borders, count as one column.
+- The exit code is 2 for a wrong option, a file that can't be opened or no terminal, and 130 after Ctrl-C.
