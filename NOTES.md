@@ -22,7 +22,7 @@
 - Parts may be written with or without spaces between them, and the wide bar ｜ separates fields too. A line with a control character or an invisible glyph is broken.
 - Characters are compared as written, so the radical symbol ⽊ (U+2F4A) isn't 木.
 - After the picks change, the first candidate is highlighted. The palette's cursor goes to the part that was added or dropped, or to the first part if that one isn't offered.
-- Picked is one row, which scrolls to the newest pick when there are more than fit. Its title gives the count.
+- Picked grows to three rows, and then scrolls to the newest pick. Its title gives the count.
 - Finding a part by name ignores case and tone marks, and lists exact matches first. It ends when the picks change or the focus leaves the palette.
 - The tree shows picked parts in green. A compound part that recurs is expanded once, and marked "(as above)" after that. A row that's too deep to indent begins with its depth.
 - Widths are Unicode's. Those that it calls ambiguous, such as tone marks and borders, count as one column.

@@ -81,12 +81,12 @@ fn is_chosen() -> Bool { ui.is_pressed(:enter) or ui.is_pressed(:char(' ')) }
 fn picks_panel(edit state: App) {
   picks = state.search.picks
   title = if picks.is_empty() { "Picked" } else { "Picked ({picks.size})" }
-  ui.panel(title, height: :fixed(3), () => {
+  ui.panel(title, height: :fit, () => {
     if picks.is_empty() {
       return ui.label("Pick the parts that you can see in the character.", style: muted)
     }
 
-    state.pick_cursor = tiles("picks", picks.size, state.pick_cursor, index => {
+    state.pick_cursor = tiles("picks", picks.size, state.pick_cursor, :at_most(3), index => {
       part_tile(state.character(picks[index]), picked)
     })
 
@@ -104,7 +104,7 @@ fn palette_panel(edit state: App) {
       ui.label("No part by that name can be added.", style: muted)
     }
 
-    state.part_cursor = tiles("palette", parts.size, state.part_cursor, index => {
+    state.part_cursor = tiles("palette", parts.size, state.part_cursor, :fill, index => {
       is_picked = state.search.picks.has(parts[index])
       part_tile(state.character(parts[index]), if is_picked { picked } else { Style {} })
     })
@@ -114,11 +114,11 @@ fn palette_panel(edit state: App) {
 }
 
 // A grid with as many columns as fit. Returns the new cursor.
-fn tiles(name: Str, count: Size, cursor: Size, tile: fn(Size)) -> Size {
+fn tiles(name: Str, count: Size, cursor: Size, height: ui.Length, tile: fn(Size)) -> Size {
   var moved = cursor
-  ui.with_size((width, _) => {
+  ui.with_size(height: :auto, (width, _) => {
     columns = (width / tile_width).clamp(1, 1 << 16)
-    moved = ui.grid(name, count, cursor, columns, tile: tile)
+    moved = ui.grid(name, count, cursor, columns, height: height, tile: tile)
   })
 
   moved

@@ -150,6 +150,12 @@ test "a resize keeps the picks, the cursor and the focus" {
   expect screen.picks() == "木口"
 }
 
+test "picks that don't fit in one row all stay in sight" {
+  lines = text_after("\r".repeat(6), samples.tower(3, 2)).lines().map(line => "{line}")
+  expect lines[1].count("level 0") == 4 and lines[2].count("level 0") == 2
+  expect lines[4].contains("Parts")
+}
+
 test "an empty file leaves the keys harmless" {
   expect text_after("\r{down}\t\r{backspace}c", "").contains("Candidates (0)")
 }
