@@ -16,7 +16,7 @@ const byte_order_mark = "\u{feff}"
 
 pub fn parse(file: [u8]) -> Parsed {
   var parsed = Parsed { entries: [], problems: [] }, first_lines = Map<Text, Size>()
-  for index, bytes in (file.strip_prefix(byte_order_mark) else file).split('\n').list() {
+  for index, bytes in with_plain_ends(file).split('\n').list() {
     line = index + 1
     if is_ignored(bytes) { continue }
     entry = parse_entry(line, bytes.trim()) catch fault {
@@ -35,11 +35,21 @@ pub fn parse(file: [u8]) -> Parsed {
   parsed
 }
 
-// Blank lines and comments are ignored, even a comment that isn't UTF-8.
+// A line may end with LF, CR LF or CR. This makes them all LF, and drops a byte-order mark.
+fn with_plain_ends(file: [u8]) -> List<u8> {
+  (file.strip_prefix(byte_order_mark) else file).replace("\r\n", "\n").replace("\r", "\n")
+}
+
+// Blank lines and comments are ignored, even a comment that isn't UTF-8. One with a rarer kind of
+// line break inside it isn't, since an editor may show what follows that as an entry.
 fn is_ignored(bytes: [u8]) -> Bool {
   text = bytes.utf8_lossy()
   content = unicode.trim(text)
-  content.is_empty() or content.starts_with("#")
+  content.is_empty() or (content.starts_with("#") and not content.char_list().any(is_rare_break))
+}
+
+fn is_rare_break(char: Char) -> Bool {
+  char is '\u{b}' | '\u{c}' | '\u{85}' | '\u{2028}' | '\u{2029}'
 }
 
 fn parse_entry(line: Size, bytes: [u8]) -> Entry {

@@ -59,8 +59,68 @@ test "bytes that aren't UTF-8 spoil only their own line" {
   expect parse(file).entries.size == 1
 }
 
-test "no bytes spoil the line before them, or go unreported" (noise: List<u8>) {
-  parsed = parse(concat([tree, "\n", noise.replace("\n", " "), "!"]))
-  expect parsed.entries[0].meaning == "tree"
-  expect parsed.entries.size + parsed.problems.size == 2 or noise.has('#')
+test "a line may end with LF, CR LF or CR, even after a comment" {
+  first = each("\n", "\r\n", "\r")
+  later = each("\n", "\r\n", "\r")
+  parsed = parse("# Mine{first}{tree}{later}{later}oops{later}口 | kǒu | mouth |{later}")
+  expect parsed.entries.map(entry => (entry.line, entry.meaning)) == [(2, "tree"), (5, "mouth")]
+  expect parsed.problems == [Problem { line: 4, fault: :field_count(1) }]
+}
+
+test "a comment can't hide an entry behind a rarer kind of line break" {
+  rare = each("\u{b}", "\u{c}", "\u{85}", "\u{2028}", "\u{2029}")
+  expect messages("# Mine{rare}{tree}") == ["line 1: skipped, as it has a control character"]
+  expect messages("{rare}# Mine{rare}\n{rare}\n{tree}").is_empty()
+}
+
+test "only a # that begins its line makes a comment" {
+  expect parse("井 | jǐng | well; the # sign |").entries[0].meaning == "well; the # sign"
+  expect parse("oops # Mine").problems == [Problem { line: 1, fault: :field_count(1) }]
+  expect parse(" \t\u{3000}# Mine") == Parsed { entries: [], problems: [] }
+}
+
+test "no bytes spoil the lines around them, or go unreported" (noise: List<u8>) {
+  // The ! keeps the line from being a comment, whatever is in it.
+  noisy = concat(["!", noise.replace("\n", " ").replace("\r", " ")])
+  parsed = parse(concat([tree, "\n", noisy, "\n口 | kǒu | mouth |"]))
+  expect parsed.entries[0].meaning == "tree" and parsed.entries.last()?.meaning == "mouth"
+  expect parsed.entries.size + parsed.problems.size == 3
+}
+
+// Random bytes seldom have a # and a line's end in the right places.
+table Scrap | text: Str {
+  hash      | "#"
+  space     | " "
+  feed      | "\n"
+  carriage  | "\r"
+  separator | "\u{2028}"
+  word      | "oops"
+  entry     | "木 | mù | tree |"
+}
+
+test "each line is blank, a comment, an entry or reported" (scraps: List<Scrap>) {
+  var lines: List<List<Scrap>> = [[]]
+  for at, scrap in scraps {
+    match scrap {
+      :carriage => lines.push([])
+      :feed => if at == 0 or scraps[at - 1] is not :carriage { lines.push([]) }
+      else => lines[lines.size - 1].push(scrap)
+    }
+  }
+
+  parsed = parse(scraps.map(scrap => scrap.text).join(""))
+  for index, line in lines {
+    stretches = line
+      .split_where(scrap => scrap is :separator)
+      .filter_map(stretch => stretch.first_where(scrap => scrap is not :space))
+    is_harmless = stretches.is_empty() or stretches == [Scrap.hash]
+    mentions = parsed.entries.count(entry => entry.line == index + 1)
+      + parsed.problems.count(problem => problem.line == index + 1)
+    expect mentions == if is_harmless { 0 } else { 1 }
+  }
+}
+
+test "bytes that begin with a # are a comment only as far as their line goes" (noise: List<u8>) {
+  parsed = parse(concat(["#", noise, each("\n", "\r\n", "\r"), "𠂇 | | hand |"]))
+  expect parsed.entries.last()?.glyph == "𠂇"
 }

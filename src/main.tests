@@ -71,3 +71,10 @@ test "--check lists the problems, and needs no terminal" {
   Fs.files["mine.txt"] = copy "呆 | dāi | dull | 口 呆".bytes
   expect main() == 1 and Stdout.out == "line 1: 呆 is circular, so its part 呆 is left out\n"
 }
+
+test "--check reads past a comment in a file whose lines end in CR" {
+  run_as_written()
+  Env.arguments = ["--check", "mine.txt"]
+  Fs.files["mine.txt"] = copy "# Mine\r呆 | dāi | dull | 口 呆\r".bytes
+  expect main() == 1 and Stdout.out == "line 2: 呆 is circular, so its part 呆 is left out\n"
+}
