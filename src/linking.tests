@@ -1,3 +1,4 @@
+import ./problems { Fault }
 import ./samples { Glyph, Line, file_of, glyphs_of, id_of, orchard }
 
 fn Loaded.character(self, glyph: Str) -> Character {
@@ -62,4 +63,145 @@ test "any file can be laid over the starter set" (lines: List<Line>) {
   starter = "a | | one |\nb | | two | a a\nc | | three | b a\nd | | four | c"
   loaded = load(file_of(lines), starter)
   if lines.all(line => line.glyph is not :c) { expect loaded.parts("c") == "ba" }
+}
+
+table Layout | bar: Str | space: Str {
+  spaced     | " | "    | " "
+  tight      | "|"      | " "
+  tabbed     | "\t|\t"  | " \t"
+  wide       | "｜"     | "\u{3000}"
+}
+
+type Flaw = not_utf8 | control | short | long | two_glyphs | invisible | no_meaning
+type Written = readable(Line, Layout) | broken(Line, Flaw) | comment(Line) | blank
+
+fn Written.bytes(self, number: Int) -> List<u8> {
+  match self {
+    :readable(line, layout) =>
+      concat([line.fields(number).map(field => field.replace(" ", layout.space)).join(layout.bar)])
+    :broken(line, flaw) => flaw.spoil(line.fields(number))
+    :comment(line) => concat(["# ", line.fields(number).join(" | ")])
+    :blank => []
+  }
+}
+
+fn Flaw.spoil(self, take fields: List<Text>) -> List<u8> {
+  match self {
+    :not_utf8 => return concat([fields.join("|"), [u8(0xff)]])
+    :control => fields[1].add("\x1b")
+    :short => fields.remove(1)
+    :long => fields.push("")
+    :two_glyphs => fields[0].add("x")
+    :invisible => fields[3].add(" \u{200b}")
+    :no_meaning => fields[2] = " "
+  }
+
+  concat([fields.join("|")])
+}
+
+table fault_for(flaw: Flaw) -> Fault {
+  :not_utf8   => :not_utf8
+  :control    => :control_character
+  :short      => :field_count(3)
+  :long       => :field_count(5)
+  :two_glyphs => :not_one_character
+  :invisible  => :invisible_character
+  :no_meaning => :no_meaning
+}
+
+// The number of the line that counts for this glyph.
+fn number_of(file: [Written], glyph: Glyph) -> Size? {
+  1 + try file.find_where(written => written is :readable(line, _) and line.glyph == glyph)
+}
+
+// `lines` has the file's readable lines, and then the starter's.
+fn model_faults(file: [Written], lines: [Line], number: Size) -> List<Fault> {
+  if file[number - 1] is :broken(_, flaw) { return [fault_for(flaw)] }
+  :readable(line, _) = file[number - 1] else return []
+  first = number_of(file, line.glyph) else panic("it has a line")
+  if first != number { return [:duplicate(line.glyph.name, first)] }
+
+  var faults = List<Fault>()
+  for part in line.parts {
+    if lines.all(other => other.glyph != part) {
+      faults.push_unique(:unknown_part(line.glyph.name, part.name))
+    } else if samples.leads_to(lines, part, line.glyph) {
+      faults.push_unique(:circular(line.glyph.name, part.name))
+    }
+  }
+
+  faults
+}
+
+// Returns the glyph's reading, meaning and parts, or none if nothing names it.
+fn model_character(file: [Written], starter: [Line], lines: [Line], glyph: Glyph) -> List<Text>? {
+  if number_of(file, glyph) is some(number) {
+    return Line { glyph, parts: samples.kept_parts(lines, glyph) }.fields(number)[1..]
+  }
+
+  if starter.find_where(line => line.glyph == glyph) is some(index) {
+    return starter[index].fields(index + 1)[1..]
+  }
+
+  is_named = Glyph.all.any(whole => samples.written_parts(lines, whole).has(glyph))
+  if is_named { ["", "", ""] } else { none }
+}
+
+fn expect_as_modeled(file: [Written], starter: [Line], line_end: Str) {
+  var bytes = List<u8>(), readable = List<Line>()
+  for index, written in file {
+    bytes.extend(concat([written.bytes(index + 1), line_end]))
+    if written is :readable(line, _) { readable.push(line) }
+  }
+
+  loaded = load(bytes, file_of(starter))
+  lines = readable + starter
+  var expected = List<Problem>()
+  for line in 1..=file.size {
+    for fault in model_faults(file, lines, line) { expected.push(Problem { line, fault }) }
+  }
+
+  expect loaded.problems == expected
+
+  characters = loaded.dictionary.characters
+  expect characters.size
+    == Glyph.all.count(glyph => model_character(file, starter, lines, glyph) is not none)
+  for glyph in Glyph.all {
+    fields = model_character(file, starter, lines, glyph) else continue
+    found = loaded.character(glyph.name)
+    parts = found.parts.map(part => characters[part].glyph).join(" ")
+    expect [found.reading, found.meaning, parts] == fields
+    expect (found.status is :undefined) == lines.all(line => line.glyph != glyph)
+    expect (found.status is :circular)
+      == expected.any(problem => problem.fault is :circular(whole, _) and whole == glyph.name)
+  }
+}
+
+test "the characters and the problems are the model's, whatever is mixed in a file" (
+  file: List<Written>,
+  has_starter: Bool,
+) {
+  starter: List<Line> = [
+    Line { glyph: :d, parts: [:c] },
+    Line { glyph: :a, parts: [] },
+    Line { glyph: :c, parts: [:b, :a] },
+    Line { glyph: :b, parts: [:a, :a] },
+  ]
+  expect_as_modeled(file, if has_starter { starter } else { [] }, each("\n", "\r\n", "\r"))
+}
+
+test "circles are found in every way that three characters can be each other's parts" {
+  glyphs = Glyph.all[..3]
+  for links in 0..1 << 9 {
+    file = glyphs.map(
+      glyph => Written.readable(
+        Line {
+          glyph,
+          parts: glyphs.filter(part => (links >> (3 * Int(glyph) + Int(part))) % 2 == 1),
+        },
+        :spaced,
+      )
+    )
+    expect_as_modeled(file, [], "\n")
+  }
 }

@@ -27,10 +27,20 @@ pub type Glyph = a | b | c | d | e | f
 pub type Parts = List<Glyph> where it.size <= 3
 pub data Line { glyph: Glyph, parts: Parts }
 
+// No two lines have the same reading or meaning, so one that's taken from the wrong line shows.
+pub fn reading_at(number: Int) -> Text {
+  if number % 4 == 0 { "" } else { "yīn {number}" }
+}
+
+pub fn meaning_at(number: Int) -> Text { "thing {number}; 物 #{number}" }
+
+// The four fields of the line that has this number.
+pub fn Line.fields(self, number: Int) -> List<Text> {
+  ["{@glyph.name}", reading_at(number), meaning_at(number), @parts.map(part => part.name).join(" ")]
+}
+
 pub fn file_of(lines: [Line]) -> Text {
-  lines
-    .map(line => "{line.glyph.name} | | thing | {line.parts.map(part => part.name).join(" ")}")
-    .join("\n")
+  List.filled_by(lines.size, index => lines[index].fields(index + 1).join(" | ")).join("\n")
 }
 
 // The first line for a glyph is the one that counts.
