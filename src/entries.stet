@@ -9,35 +9,125 @@ import ./problems { Fault, Problem }
 // A glyph is one character as a person sees it, which may be several code points.
 pub data Entry { line: Size, glyph: Text, reading: Text, meaning: Text, parts: List<Text> }
 
-// The entries are in the file's order, and no two have the same glyph.
+// The entries are in the file's order.
 pub data Parsed { entries: List<Entry>, problems: List<Problem> }
+
+// What one line says, taken by itself.
+type Content = ignored | broken(Fault) | readable(Entry)
 
 const byte_order_mark = "\u{feff}"
 
 pub fn parse(file: [u8]) -> Parsed {
+  spec lines = lines_in(unmarked(file))
+  claim result.entries.all_distinct(entry => entry.glyph)
+
+  // No line is lost without a word.
+  claim every index in 0..lines.size {
+    is_accounted_for(result, index + 1, read_line(index + 1, lines[index]))
+  }
+
+  // Each entry is what its line says, and no line is reported wrongly.
+  claim every entry in result.entries {
+    1 <= entry.line <= lines.size
+      and read_line(entry.line, lines[entry.line - 1]) == :readable(entry)
+  }
+
+  claim every problem in result.problems {
+    1 <= problem.line <= lines.size
+      and is_deserved(result.entries, problem, read_line(problem.line, lines[problem.line - 1]))
+  }
+
   var parsed = Parsed { entries: [], problems: [] }, first_lines = Map<Text, Size>()
-  for index, bytes in with_plain_ends(file).split('\n').list() {
-    line = index + 1
-    if is_ignored(bytes) { continue }
-    entry = parse_entry(line, bytes.trim()) catch fault {
-      parsed.problems.push(Problem { line, fault })
-      continue
+  for index, bytes in split_lines(unmarked(file)) {
+    invariant parsed.entries.all_distinct(entry => entry.glyph)
+    invariant every entry in parsed.entries { first_lines.get(entry.glyph) == entry.line }
+    invariant every glyph, first in first_lines {
+      first <= index and parsed.entries.any(entry => entry.glyph == glyph and entry.line == first)
     }
 
-    if first_lines.get(entry.glyph) is some(first_line) {
-      parsed.problems.push(Problem { line, fault: :duplicate(entry.glyph, first_line) })
-    } else {
-      first_lines[entry.glyph] = line
-      parsed.entries.push(entry)
+    invariant every done in 0..index {
+      is_accounted_for(parsed, done + 1, read_line(done + 1, lines[done]))
+    }
+
+    invariant every entry in parsed.entries {
+      1 <= entry.line <= index and read_line(entry.line, lines[entry.line - 1]) == :readable(entry)
+    }
+
+    invariant every problem in parsed.problems {
+      1 <= problem.line <= index
+        and is_deserved(parsed.entries, problem, read_line(problem.line, lines[problem.line - 1]))
+    }
+
+    line = index + 1
+    match take read_line(line, bytes) {
+      :ignored => {}
+      :broken(fault) => parsed.problems.push(Problem { line, fault })
+      :readable(entry) => if first_lines.get(entry.glyph) is some(first_line) {
+        parsed.problems.push(Problem { line, fault: :duplicate(entry.glyph, first_line) })
+      } else {
+        first_lines[entry.glyph] = line
+        parsed.entries.push(entry)
+      }
     }
   }
 
   parsed
 }
 
-// A line may end with LF, CR LF or CR. This makes them all LF, and drops a byte-order mark.
-fn with_plain_ends(file: [u8]) -> List<u8> {
-  (file.strip_prefix(byte_order_mark) else file).replace("\r\n", "\n").replace("\r", "\n")
+spec fn is_accounted_for(parsed: Parsed, line: Int, content: Content) -> Bool {
+  match content {
+    :ignored => true
+    :broken(fault) =>
+      parsed.problems.any(problem => problem.line == line and problem.fault == fault)
+    :readable(entry) => parsed.entries.has(entry)
+      or parsed.problems.any(problem => problem.line == line and problem.fault is :duplicate(_, _))
+  }
+}
+
+spec fn is_deserved(kept: [Entry], problem: Problem, content: Content) -> Bool {
+  match content {
+    :ignored => false
+    :broken(fault) => problem.fault == fault
+    :readable(entry) => problem.fault is :duplicate(glyph, first_line)
+      and glyph == entry.glyph
+      and first_line < problem.line
+      and kept.any(first => first.glyph == glyph and first.line == first_line)
+  }
+}
+
+fn unmarked(file: [u8]) -> [u8] { file.strip_prefix(byte_order_mark) else file }
+
+// A line ends with LF, CR LF or CR.
+spec fn lines_in(file: [u8]) -> [[u8]] {
+  claim every line in result { not line.has('\n') and not line.has('\r') }
+  decreases file.size
+
+  end = file.find_where(byte => byte == '\n' or byte == '\r') else return [file]
+  next = if file[end] == '\r' and file.get(end + 1) == '\n' { end + 2 } else { end + 1 }
+  [file[..end]] + lines_in(file[next..])
+}
+
+fn split_lines(file: [u8]) -> List<[u8]> {
+  claim result == lines_in(file)
+
+  var lines = List<[u8]>(), rest = file
+  while rest.find_where(byte => byte is '\n' | '\r') is some(end) {
+    invariant lines + lines_in(rest) == lines_in(file)
+
+    lines.push(rest[..end])
+    rest = rest[end..].strip_prefix("\r\n") else rest[end + 1..]
+  }
+
+  lines.push(rest)
+  lines
+}
+
+fn read_line(line: Size, bytes: [u8]) -> Content {
+  claim if result is :readable(entry) { entry.line == line }
+
+  if is_ignored(bytes) { return :ignored }
+  entry = parse_entry(line, bytes.trim()) catch fault { return :broken(fault) }
+  :readable(entry)
 }
 
 // Blank lines and comments are ignored, even a comment that isn't UTF-8. One with a rarer kind of
@@ -53,6 +143,8 @@ fn is_rare_break(char: Char) -> Bool {
 }
 
 fn parse_entry(line: Size, bytes: [u8]) -> Entry {
+  claim if succeeds { result.line == line }
+
   text = bytes.utf8() else fail Fault.not_utf8
   if text.char_list().any(char => char != '\t' and char.is_unsafe_to_print()) {
     fail Fault.control_character
