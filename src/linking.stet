@@ -4,7 +4,7 @@ part linking_proofs
 
 import graph { Graph }
 import ./dictionary { Character, Dictionary, Id }
-import ./entries { Entry }
+import ./entries { Entry, Parsed }
 import ./problems { Problem }
 
 // The problems are in the order of their lines.
@@ -24,33 +24,277 @@ spec fn has_text_of(character: Character, entry: Entry) -> Bool {
     and character.meaning == entry.meaning
 }
 
+// Whether a character has this entry's text, and these parts.
+spec fn is_loaded(characters: [Character], entry: Entry, parts: [Text]) -> Bool {
+  any character in characters {
+    has_text_of(character, entry) and are_ids_of(characters, character.parts, parts)
+  }
+}
+
+spec fn has_entry(listed: [Entry], glyph: Text) -> Bool {
+  any entry in listed { entry.glyph == glyph }
+}
+
+spec fn says_circular(problem: Problem, entry: Entry, part: Text) -> Bool {
+  problem.line == entry.line
+    and problem.fault is :circular(whole, named)
+    and whole == entry.glyph
+    and named == part
+}
+
+spec fn says_unknown(problem: Problem, entry: Entry, part: Text) -> Bool {
+  problem.line == entry.line
+    and problem.fault is :unknown_part(whole, named)
+    and whole == entry.glyph
+    and named == part
+}
+
+spec fn is_about(problem: Problem, entry: Entry) -> Bool {
+  any part in entry.parts {
+    says_circular(problem, entry, part) or says_unknown(problem, entry, part)
+  }
+}
+
+spec fn is_cut(entry: Entry, part: Text, found: [Problem]) -> Bool {
+  any problem in found { says_circular(problem, entry, part) }
+}
+
+spec fn is_called_unknown(entry: Entry, part: Text, found: [Problem]) -> Bool {
+  any problem in found { says_unknown(problem, entry, part) }
+}
+
+// The parts that were written, apart from those that are reported as circular.
+spec fn uncut_parts(entry: Entry, found: [Problem]) -> [Text] {
+  entry.parts.filter(part => not is_cut(entry, part, found))
+}
+
 // Reads the user's file, and takes any character that it lacks from `starter`, which has to be
 // faultless by itself.
 pub fn load(file: [u8], starter: [u8]) -> Loaded {
-  own = entries.parse(file)
-  own_glyphs = Set.of(own.entries.map(entry => entry.glyph))
-  inherited = entries.parse(starter).entries.filter(entry => not own_glyphs.has(entry.glyph))
-  var characters = resolve(own.entries + inherited), found = own.problems
+  spec mine = entries.parse(file)
+  spec theirs = entries.parse(starter).entries
+  spec loaded = result.dictionary.characters
 
-  // Every circle passes through one of the user's entries, so cutting those is enough, and a
-  // mistake in the file takes no parts from a starter entry.
+  // Each entry is loaded as it was written. It loses a part only if that's reported.
+  claim every entry in mine.entries {
+    is_loaded(loaded, entry, uncut_parts(entry, result.problems))
+  }
+
+  claim every entry in theirs {
+    has_entry(mine.entries, entry.glyph) or is_loaded(loaded, entry, entry.parts)
+  }
+
+  // No character is loaded twice, and none is made up.
+  claim loaded.all_distinct(character => character.glyph)
+  claim every character in loaded {
+    if not has_entry(mine.entries, character.glyph) and not has_entry(theirs, character.glyph) {
+      character.status is :undefined and character.parts.is_empty()
+    }
+  }
+
+  // Each skipped line and each unknown part is reported, and nothing else is but circles.
+  claim every problem in mine.problems { result.problems.has(problem) }
+  claim every entry in mine.entries {
+    every part in entry.parts {
+      is_called_unknown(entry, part, result.problems)
+        == (not has_entry(mine.entries, part) and not has_entry(theirs, part))
+    }
+  }
+
+  claim every problem in result.problems {
+    mine.problems.has(problem) or any entry in mine.entries { is_about(problem, entry) }
+  }
+
+  Parsed { entries: own, problems: skipped } = entries.parse(file)
+  listed = overlay(own, entries.parse(starter).entries)
+  var characters = resolve(listed)
+  spec resolved = characters
+  var found = cut_circles(edit characters, own)
+  spec faults = found
+  found.append(skipped)
+  found.sort_by_int(problem => problem.line)
+
+  prove every problem in mine.problems {
+    problem.fault is not :circular(_, _) and problem.fault is not :unknown_part(_, _)
+  }
+
+  prove every entry in own {
+    every part in entry.parts {
+      is_cut(entry, part, found) == is_cut(entry, part, faults)
+        and is_called_unknown(entry, part, found) == is_called_unknown(entry, part, faults)
+    }
+  }
+
+  prove every entry in own { uncut_parts(entry, found) == uncut_parts(entry, faults) } by {
+    same_cuts(entry, found, faults)
+  }
+
+  prove every id in 0..resolved.size {
+    (resolved[id].status is :undefined) == not has_entry(listed, resolved[id].glyph)
+  }
+
+  prove every id, entry in own {
+    every at, part in entry.parts {
+      (resolved[resolved[id].parts[at]].status is :undefined) == not has_entry(listed, part)
+    }
+  }
+
+  prove every id, entry in own {
+    has_text_of(characters[id], entry)
+      and are_ids_of(characters, characters[id].parts, uncut_parts(entry, found))
+  }
+
+  prove every id in own.size..listed.size {
+    has_text_of(characters[id], listed[id])
+      and are_ids_of(characters, characters[id].parts, listed[id].parts)
+  }
+
+  sorted = parts_first(characters)
+  prove every id, entry in own { is_loaded(sorted, entry, uncut_parts(entry, found)) } by {
+    stays_loaded(characters, sorted, id, entry, uncut_parts(entry, found))
+  }
+
+  prove every id in own.size..listed.size { is_loaded(sorted, listed[id], listed[id].parts) } by {
+    stays_loaded(characters, sorted, id, listed[id], listed[id].parts)
+  }
+
+  Loaded { dictionary: Dictionary.new(sorted), problems: found }
+}
+
+// The user's entries, and then the starter's for the glyphs that those lack.
+fn overlay(own: [Entry], starter: [Entry]) -> List<Entry> {
+  proved require own.all_distinct(entry => entry.glyph), starter.all_distinct(entry => entry.glyph)
+  claim result.all_distinct(entry => entry.glyph)
+  claim result.size >= own.size and every id, entry in own { identical(result[id], entry) }
+  claim every entry in starter {
+    has_entry(own, entry.glyph) or any id in own.size..result.size { identical(result[id], entry) }
+  }
+
+  claim every glyph: Text {
+    has_entry(result, glyph) == (has_entry(own, glyph) or has_entry(starter, glyph))
+  }
+
+  own_glyphs = Set.of(own.map(entry => entry.glyph))
+  own + starter.filter(entry => not own_glyphs.has(entry.glyph))
+}
+
+// Takes the parts that lead back to them from the user's entries, which come first in `characters`,
+// and returns those entries' problems. Every circle passes through one of them, so that's enough,
+// and a mistake in the file takes no parts from a starter entry.
+fn cut_circles(edit characters: List<Character>, own: [Entry]) -> List<Problem> {
+  proved require own.size <= characters.size, characters.all_distinct(character => character.glyph)
+  proved require every id, entry in own {
+    has_text_of(characters[id], entry) and are_ids_of(characters, characters[id].parts, entry.parts)
+  }
+
+  spec before = old characters
+  claim is_same_apart_from_cuts(before, characters, own.size)
+  claim every problem in result {
+    any entry in own { is_about(problem, entry) }
+  }
+
+  claim every id, entry in own {
+    are_ids_of(characters, characters[id].parts, uncut_parts(entry, result))
+  }
+
+  claim every id, entry in own {
+    every at, part in entry.parts {
+      is_called_unknown(entry, part, result) == (before[before[id].parts[at]].status is :undefined)
+    }
+  }
+
   circles = graph_of(characters).strongly_connected_components().labels
-  for position, entry in own.entries {
-    for part in Set.of(characters[position].parts) {
-      glyph = characters[part].glyph
-      if characters[part].status is :undefined {
-        found.push(Problem { line: entry.line, fault: :unknown_part(entry.glyph, glyph) })
-      } else if circles[part] == circles[position] {
-        found.push(Problem { line: entry.line, fault: :circular(entry.glyph, glyph) })
-        characters[position].status = :circular
+  var found = List<Problem>()
+  for position, entry in own {
+    invariant is_same_apart_from_cuts(before, characters, position)
+    invariant every problem in found {
+      any id in 0..position { is_about(problem, own[id]) }
+    }
+
+    invariant every id in 0..position {
+      are_ids_of(before, characters[id].parts, uncut_parts(own[id], found))
+    }
+
+    invariant every id in 0..position {
+      every at, part in own[id].parts {
+        is_called_unknown(own[id], part, found)
+          == (before[before[id].parts[at]].status is :undefined)
       }
     }
 
-    characters[position].parts.retain(part => circles[part] != circles[position])
+    (kept, faults) = check_parts(characters, circles, position, entry)
+    prove every id in 0..position { own[id].glyph != entry.glyph }
+    prove every id in 0..position {
+      uncut_parts(own[id], found + faults) == uncut_parts(own[id], found)
+    } by {
+      same_cuts(own[id], found + faults, found)
+    }
+
+    prove uncut_parts(entry, found + faults) == uncut_parts(entry, faults) by {
+      same_cuts(entry, found + faults, faults)
+    }
+
+    if kept.size < entry.parts.size { characters[position].status = :circular }
+    characters[position].parts = kept
+    found.append(faults)
   }
 
-  found.sort_by_int(problem => problem.line)
-  Loaded { dictionary: Dictionary.new(parts_first(characters)), problems: found }
+  found
+}
+
+// Returns the parts that one entry keeps, and its problems. Two characters have the same number in
+// `circles` if each leads to the other.
+fn check_parts(
+  characters: [Character],
+  circles: [u32],
+  whole: Id,
+  entry: Entry,
+) -> (List<Id>, List<Problem>) {
+  proved require whole < characters.size, characters.all_distinct(character => character.glyph)
+  proved require are_ids_of(characters, characters[whole].parts, entry.parts)
+  claim are_ids_of(characters, result.0, uncut_parts(entry, result.1))
+  claim every problem in result.1 { is_about(problem, entry) }
+  claim every at, part in entry.parts {
+    is_called_unknown(entry, part, result.1)
+      == (characters[characters[whole].parts[at]].status is :undefined)
+  }
+
+  parts = characters[whole].parts
+  var found = List<Problem>()
+  distinct = Set.of(parts)
+  for part in distinct {
+    invariant every problem in found { is_about(problem, entry) }
+    invariant every id in parts {
+      is_called_unknown(entry, characters[id].glyph, found)
+        == (not _rest.has(id) and characters[id].status is :undefined)
+    }
+
+    invariant every id in parts {
+      is_cut(entry, characters[id].glyph, found)
+        == (not _rest.has(id)
+          and characters[id].status is not :undefined
+          and circles.get(id) == circles.get(whole))
+    }
+
+    glyph = characters[part].glyph
+    if characters[part].status is :undefined {
+      found.push(Problem { line: entry.line, fault: :unknown_part(entry.glyph, glyph) })
+    } else if circles[part] == circles[whole] {
+      found.push(Problem { line: entry.line, fault: :circular(entry.glyph, glyph) })
+    }
+  }
+
+  proof filters_agree(
+    characters,
+    parts,
+    entry.parts,
+    part => characters.get(part)?.status == :undefined or circles.get(part) != circles.get(whole),
+    part => not is_cut(entry, part, found),
+  )
+  (
+    parts.filter(part => characters[part].status is :undefined or circles[part] != circles[whole]),
+    found,
+  )
 }
 
 // Returns a character for each entry, and then one for each part that has no entry.

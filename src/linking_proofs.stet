@@ -52,3 +52,56 @@ proof fn inverts_both_ways(order: [u32], ids: [Size]) {
 
   pigeonhole_in_range(ids, id => id, 0, ids.size)
 }
+
+// Only the first `count` characters have changed, by losing parts or being marked as circular.
+spec fn is_same_apart_from_cuts(before: [Character], after: [Character], count: Int) -> Bool {
+  after.size == before.size and every id in 0..before.size {
+    after[id].glyph == before[id].glyph
+      and after[id].reading == before[id].reading
+      and after[id].meaning == before[id].meaning
+      and (after[id].status is :undefined) == (before[id].status is :undefined)
+      and (id < count or after[id].parts == before[id].parts)
+  }
+}
+
+// The parts that an entry keeps depend only on what's reported of that entry.
+proof fn same_cuts(entry: Entry, found: [Problem], others: [Problem]) {
+  require every part in entry.parts { is_cut(entry, part, found) == is_cut(entry, part, others) }
+  claim uncut_parts(entry, found) == uncut_parts(entry, others)
+
+  filter_same(
+    entry.parts,
+    part => not is_cut(entry, part, found),
+    part => not is_cut(entry, part, others),
+  )
+}
+
+proof fn filters_agree(
+  characters: [Character],
+  ids: [Id],
+  glyphs: [Text],
+  keeps_id: fn(Id) -> Bool,
+  keeps_glyph: fn(Text) -> Bool,
+) {
+  require are_ids_of(characters, ids, glyphs)
+  require every at in 0..ids.size { keeps_id(ids[at]) == keeps_glyph(glyphs[at]) }
+  claim are_ids_of(characters, ids.filter(keeps_id), glyphs.filter(keeps_glyph))
+  decreases ids.size
+
+  if ids.size > 0 {
+    filters_agree(characters, ids[..ids.size - 1], glyphs[..ids.size - 1], keeps_id, keeps_glyph)
+  }
+}
+
+proof fn stays_loaded(
+  before: [Character],
+  after: [Character],
+  id: Int,
+  entry: Entry,
+  parts: [Text],
+) {
+  require 0 <= id < before.size
+  require has_text_of(before[id], entry), are_ids_of(before, before[id].parts, parts)
+  require any character in after { is_renumbered(before, before[id], after, character) }
+  claim is_loaded(after, entry, parts)
+}
