@@ -5,7 +5,6 @@ import ./linking { Loaded }
 import ./problems { Problem }
 import ./search { Search }
 
-// Each cursor is a position in its list, or 0 if that's empty.
 pub type App {
   pub readonly search: Search,
   // The state is copied for each key, and this list may be long.
@@ -15,71 +14,154 @@ pub type App {
   pub readonly query: Text? = none,
   // The search's palette, narrowed by the query.
   pub readonly shown_parts: List<Id>,
-  pub part_cursor: Size = 0,
-  pub pick_cursor: Size = 0,
-  pub candidate_cursor: Size = 0,
+  pub readonly part_cursor: Size = 0,
+  pub readonly pick_cursor: Size = 0,
+  pub readonly candidate_cursor: Size = 0,
 }
+  // With no name typed, the parts that are shown are the search's palette.
+  claim @query is not none or @shown_parts == @search.palette
+  // A name never brings in a part that would leave nothing, and hides only those that it doesn't
+  // fit.
+  claim every part in @shown_parts { @search.palette.has(part) }
+  claim if @query is some(typed) {
+    every part in @search.palette {
+      @shown_parts.has(part) == answers_to(@search.known.characters[part], wanted_by(typed))
+    }
+  }
+  claim @shown_parts.all_distinct(part => part)
+  claim is_cursor(@part_cursor, @shown_parts.size)
+  claim is_cursor(@pick_cursor, @search.picks.size)
+  claim is_cursor(@candidate_cursor, @search.candidates.size)
+
+// A cursor is a position in its list, or 0 if that's empty.
+pub spec fn is_cursor(cursor: Int, count: Int) -> Bool { 0 <= cursor < count or cursor == 0 }
 
 pub fn App.new(take loaded: Loaded) -> App {
+  claim result.search.known.characters == loaded.dictionary.characters
+  claim result.search.picks.is_empty() and result.problems.value == loaded.problems
+
   everything = Search.new(loaded.dictionary)
   App { shown_parts: everything.palette, search: everything, problems: Frozen.of(loaded.problems) }
 }
 
 pub fn App.character(self, id: Id) -> read Character { @search.known.characters[id] }
 
-pub fn App.highlighted_part(self) -> Id? { @shown_parts.get(@part_cursor) }
+pub fn App.highlighted_part(self) -> Id? {
+  claim (result is none) == @shown_parts.is_empty()
 
-pub fn App.highlighted_candidate(self) -> Id? { @search.candidates.get(@candidate_cursor) }
+  @shown_parts.get(@part_cursor)
+}
+
+pub fn App.highlighted_candidate(self) -> Id? {
+  claim (result is none) == @search.candidates.is_empty()
+
+  @search.candidates.get(@candidate_cursor)
+}
+
+pub fn App.move_part_cursor(edit self, to: Size) {
+  proved require is_cursor(to, @shown_parts.size)
+
+  @part_cursor = to
+}
+
+pub fn App.move_pick_cursor(edit self, to: Size) {
+  proved require is_cursor(to, @search.picks.size)
+
+  @pick_cursor = to
+}
+
+pub fn App.move_candidate_cursor(edit self, to: Size) {
+  proved require is_cursor(to, @search.candidates.size)
+
+  @candidate_cursor = to
+}
 
 pub fn App.add_highlighted_part(edit self) {
+  claim @search.picks
+    == if (old @shown_parts).is_empty() {
+      old @search.picks
+    } else {
+      old @search.picks + [(old @shown_parts)[old @part_cursor]]
+    }
+
   part = @highlighted_part() else return
-  if not @search.add(part) { panic("the palette shows only what the search offers") }
-  @pick_cursor = @search.picks.size - 1
-  @settle_on(part)
+  var next = @search
+  _ = next.add(part)  // The claim shows that it's never refused.
+  @settle_on(next, part, next.picks.size - 1)
 }
 
 // The palette's cursor goes to the dropped part, so that one key puts it back.
 pub fn App.drop_pick(edit self, index: Size) {
+  claim @search.picks
+    == if index < (old @search.picks).size {
+      (old @search.picks).without(index)
+    } else {
+      old @search.picks
+    }
+
   part = @search.picks.get(index) else return
-  @search.drop(index)
-  @settle_on(part)
+  var next = @search
+  next.drop(index)
+  @settle_on(next, part, @pick_cursor)
 }
 
 pub fn App.drop_last_pick(edit self) {
+  claim @search.picks == (old @search.picks)[..max((old @search.picks).size - 1, 0)]
+
   if not @search.picks.is_empty() { @drop_pick(@search.picks.size - 1) }
 }
 
 pub fn App.clear_picks(edit self) {
-  @search.clear()
-  @settle_on(none)
+  claim @search.picks.is_empty()
+
+  var next = @search
+  next.clear()
+  @settle_on(next, none, 0)
 }
 
 // Shows the offered parts whose glyph, reading or meaning has this text, whatever its case and
 // tone marks. Exact matches come first, so that "ear" finds 耳 before 心, the heart.
 pub fn App.find_parts(edit self, query: Str) {
-  wanted = text_search.fold(query.trim())
+  claim @query == query and identical(@search, old @search)
+
+  wanted = wanted_by(query)
   @shown_parts = @search.palette
-    .filter(id => labels(@character(id)).any(label => label.contains(wanted)))
+    .filter(id => answers_to(@character(id), wanted))
     .sorted_by(id => wanted.is_empty() or not labels(@character(id)).has(wanted))
   @query = query
   @part_cursor = 0
+}
+
+fn wanted_by(query: Str) -> Text { text_search.fold(query.trim()) }
+
+fn answers_to(part: Character, wanted: Str) -> Bool {
+  labels(part).any(label => label.contains(wanted))
 }
 
 fn labels(part: Character) -> List<Text> {
   [part.glyph[..], part.reading, part.name(), part.meaning].map(label => text_search.fold(label))
 }
 
-pub fn App.stop_finding(edit self) { @show_whole_palette(@highlighted_part()) }
+pub fn App.stop_finding(edit self) {
+  claim @query is none and identical(@search, old @search)
 
-fn App.show_whole_palette(edit self, highlighted: Id?) {
-  @query = none
+  @part_cursor = place_of(@highlighted_part(), @search.palette)
   @shown_parts = @search.palette
-  @part_cursor = @shown_parts.find_where(part => highlighted == part) else 0
+  @query = none
 }
 
-// Places the cursors after the picks have changed.
-fn App.settle_on(edit self, part: Id?) {
-  @show_whole_palette(part)
-  @pick_cursor = min(@pick_cursor, max(@search.picks.size - 1, 0))
+// Moves on to a search with other picks, and puts the palette's cursor on `part`.
+fn App.settle_on(edit self, take next: Search, part: Id?, pick_cursor: Size) {
+  proved require next.known == @search.known
+  claim identical(@search, next)
+
+  @query = none
+  @shown_parts = next.palette
+  @part_cursor = place_of(part, next.palette)
+  @pick_cursor = min(pick_cursor, max(next.picks.size - 1, 0))
   @candidate_cursor = 0
+  @search = next
 }
+
+// The first part stands in for one that isn't offered.
+fn place_of(wanted: Id?, parts: [Id]) -> Size { parts.find_where(part => wanted == part) else 0 }

@@ -20,6 +20,8 @@ pub type Search {
     @palette.has(part)
       == (is_part(@known.characters, part) and has_match(@known.characters, @picks + [part]))
   }
+  // Nothing is listed twice.
+  claim @candidates.all_distinct(id => id) and @palette.all_distinct(part => part)
   // Adding and dropping parts, in any order, never leads to an empty list.
   claim @picks.is_empty() or not @candidates.is_empty()
 
@@ -148,6 +150,7 @@ fn mark_offers(known: Dictionary, picks: [Id], is_candidate: [Bool]) -> List<Boo
 
 fn marked_ids(is_marked: [Bool]) -> List<Id> {
   claim every id: Id { result.has(id) == (id < is_marked.size and is_marked[id]) }
+  claim result.all_distinct(id => id)
 
   var ids = List<Id>()
   for id in 0..is_marked.size {

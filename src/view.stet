@@ -2,7 +2,7 @@
 import unicode
 import extra/term_ui as ui
 import extra/tui { Event, Run, Style }
-import ./app { App }
+import ./app { App, is_cursor }
 import ./breakdown
 import ./dictionary { Character, Id }
 
@@ -86,10 +86,11 @@ fn picks_panel(edit state: App) {
       return ui.label("Pick the parts that you can see in the character.", style: muted)
     }
 
-    state.pick_cursor = tiles("picks", picks.size, state.pick_cursor, :at_most(3), index => {
+    cursor = tiles("picks", picks.size, state.pick_cursor, :at_most(3), index => {
       part_tile(state.character(picks[index]), picked)
     })
 
+    state.move_pick_cursor(cursor)
     if is_chosen() or ui.is_pressed(:delete) { state.drop_pick(state.pick_cursor) }
   })
 }
@@ -104,17 +105,21 @@ fn palette_panel(edit state: App) {
       ui.label("No part by that name can be added.", style: muted)
     }
 
-    state.part_cursor = tiles("palette", parts.size, state.part_cursor, :fill, index => {
+    cursor = tiles("palette", parts.size, state.part_cursor, :fill, index => {
       is_picked = state.search.picks.has(parts[index])
       part_tile(state.character(parts[index]), if is_picked { picked } else { Style {} })
     })
 
+    state.move_part_cursor(cursor)
     if is_chosen() { state.add_highlighted_part() }
   })
 }
 
 // A grid with as many columns as fit. Returns the new cursor.
 fn tiles(name: Str, count: Size, cursor: Size, height: ui.Length, tile: fn(Size)) -> Size {
+  proved require is_cursor(cursor, count)
+  claim is_cursor(result, count)
+
   var moved = cursor
   ui.with_size(height: :auto, (width, _) => {
     columns = (width / tile_width).clamp(1, 1 << 16)
@@ -131,20 +136,17 @@ fn part_tile(part: Character, style: Style) {
 fn candidates_panel(edit state: App) {
   candidates = state.search.candidates
   ui.panel("Candidates ({candidates.size})", width: :weighted(2), () => {
-    state.candidate_cursor = ui.list(
-      "candidates",
-      candidates.size,
-      state.candidate_cursor,
-      index => {
-        candidate = state.character(candidates[index])
-        runs: List<Run> = [
-          Run { text: "{glyph_cell(candidate)} " },
-          Run { text: "{unicode.pad_end(candidate.reading, 6)} ", style: pinyin },
-          Run { text: candidate.meaning },
-        ]
-        ui.styled_text(runs, wraps: false)
-      },
-    )
+    cursor = ui.list("candidates", candidates.size, state.candidate_cursor, index => {
+      candidate = state.character(candidates[index])
+      runs: List<Run> = [
+        Run { text: "{glyph_cell(candidate)} " },
+        Run { text: "{unicode.pad_end(candidate.reading, 6)} ", style: pinyin },
+        Run { text: candidate.meaning },
+      ]
+      ui.styled_text(runs, wraps: false)
+    })
+
+    state.move_candidate_cursor(cursor)
   })
 }
 
