@@ -96,6 +96,11 @@ fn picks_panel(edit state: App) {
 }
 
 fn palette_panel(edit state: App) {
+  // Each tile is a part that the search offers.
+  claim before part_tile(part, _) {
+    any id in old state.search.palette { identical(part, (old state).search.known.characters[id]) }
+  }
+
   parts = state.shown_parts
   typed = if state.query is some(query) { " matching: {query}_" } else { "" }
   ui.panel("Parts ({parts.size}){typed}", height: :weighted(2), () => {
@@ -151,6 +156,15 @@ fn candidates_panel(edit state: App) {
 }
 
 fn details_panel(state: App) {
+  // The heading and the tree are those of the candidate at the cursor.
+  claim before heading(character) {
+    state.highlighted_candidate() is some(id) and identical(character, state.character(id))
+  }
+
+  claim before breakdown.rows(known, root) {
+    identical(known, state.search.known.value) and state.highlighted_candidate() == root
+  }
+
   ui.panel("Details", width: :weighted(3), padding: (1, 0), () => {
     id = state.highlighted_candidate()
       else return ui.text("There are no characters to show.", style: muted)
