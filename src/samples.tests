@@ -61,6 +61,28 @@ pub fn kept_parts(lines: [Line], whole: Glyph) -> List<Glyph> {
   written_parts(lines, whole).filter(part => not leads_to(lines, part, whole))
 }
 
+// The model writes every character out in full, and counts what it sees.
+fn expanded(lines: [Line], whole: Glyph) -> List<Glyph> {
+  kept_parts(lines, whole).flat_map(part => expanded(lines, part)) + [whole]
+}
+
+pub fn model_candidates(lines: [Line], picks: [Glyph]) -> List<Glyph> {
+  Glyph.all.filter(whole => {
+    pieces = expanded(lines, whole)
+    lines.any(line => line.glyph == whole)
+      and picks.all(
+        part => pieces.count(piece => piece == part) >= picks.count(pick => pick == part)
+      )
+  })
+}
+
+pub fn model_palette(lines: [Line], picks: [Glyph]) -> List<Glyph> {
+  Glyph.all.filter(
+    part => Glyph.all.any(whole => kept_parts(lines, whole).has(part))
+      and not model_candidates(lines, picks + [part]).is_empty()
+  )
+}
+
 // The nth of a long run of distinct characters.
 pub fn nth_glyph(n: Int) -> Char { Char.of(u32(0x20000 + n)) else panic("it's a character") }
 

@@ -1,5 +1,7 @@
 import ./linking
-import ./samples { Glyph, Line, glyphs_of, id_of, nth_glyph, orchard }
+import ./samples {
+  Glyph, Line, glyphs_of, id_of, model_candidates, model_palette, nth_glyph, orchard,
+}
 
 fn picking(file: Str, parts: Str) -> Search {
   var search = Search.new(linking.load(file, "").dictionary)
@@ -55,28 +57,6 @@ test "a part is found thousands of levels down" {
 test "a part that's there 2^200 times can be counted" {
   search = picking(samples.tower(200, 2), "{nth_glyph(0)}".repeat(5))
   expect search.candidates.size == 198 and search.listed().starts_with("{nth_glyph(3)}")
-}
-
-// The model writes every character out in full, and counts what it sees.
-fn expanded(lines: [Line], whole: Glyph) -> List<Glyph> {
-  samples.kept_parts(lines, whole).flat_map(part => expanded(lines, part)) + [whole]
-}
-
-fn model_candidates(lines: [Line], picks: [Glyph]) -> List<Glyph> {
-  Glyph.all.filter(whole => {
-    pieces = expanded(lines, whole)
-    lines.any(line => line.glyph == whole)
-      and picks.all(
-        part => pieces.count(piece => piece == part) >= picks.count(pick => pick == part)
-      )
-  })
-}
-
-fn model_palette(lines: [Line], picks: [Glyph]) -> List<Glyph> {
-  Glyph.all.filter(
-    part => Glyph.all.any(whole => samples.kept_parts(lines, whole).has(part))
-      and not model_candidates(lines, picks + [part]).is_empty()
-  )
 }
 
 fn names(glyphs: [Glyph]) -> List<Text> { glyphs.map(glyph => "{glyph.name}") }

@@ -1,7 +1,7 @@
-// A Session runs the view with no terminal.
 import extra/tui { Frame }
-import ./linking
-import ./samples { glyphs_of, orchard }
+import ./samples { Glyph, Line, orchard }
+import ./screens { Screen, highlighted_in, panel_in, texts_in }
+import ./starter
 
 const right = "\x1b[C"
 const up = "\x1b[A"
@@ -9,19 +9,6 @@ const end = "\x1b[F"
 const down = "\x1b[B"
 const back_tab = "\x1b[Z"
 const backspace = "\x7f"
-
-type Screen { state: App, session: ui.Session }
-
-fn Screen.new(file: Str, size: (Int, Int) = (80, 24)) -> Screen {
-  Screen { state: App.new(linking.load(file, "")), session: ui.Session.new(size) }
-}
-
-fn Screen.press(edit self, keys: Str) -> Frame {
-  @session.send_keys(keys)
-  @session.render((edit provider) => with ui.View = edit provider { show(edit @state) })
-}
-
-fn Screen.picks(self) -> Text { glyphs_of(@state.search.known.value, @state.search.picks) }
 
 fn picks_after(keys: Str) -> Text {
   var screen = Screen(orchard)
@@ -181,9 +168,7 @@ test "no keys or clicks lead to an empty list, on a screen of any size" (
   var screen = Screen(orchard, (Int(columns), Int(rows) / 4))
   _ = screen.press("")
   for choice in choices {
-    events = screen.session.active_events()
-    screen.session.send_event(events[choice % events.size])
-    _ = screen.press("")
+    _ = screen.take_step(:event(choice))
     expect screen.state.candidate_cursor < screen.state.search.candidates.size
   }
 }
@@ -192,11 +177,176 @@ test "the details are always those of the highlighted candidate" (choices: Choic
   var screen = Screen(orchard)
   _ = screen.press("")
   for choice in choices {
-    events = screen.session.active_events()
-    screen.session.send_event(events[choice % events.size])
-    frame = screen.press("")
+    frame = screen.take_step(:event(choice))
     candidate =
       screen.state.character(screen.state.search.candidates[screen.state.candidate_cursor])
     expect details_in(frame)[..2] == ["{candidate.glyph} {candidate.reading}", candidate.meaning]
+  }
+}
+
+// The tests below read the screen, as a user would, and compare it with a model of the file.
+data Fact { reading: Text, meaning: Text, parts: List<Text>, is_circular: Bool = false }
+type Facts = Map<Text, Fact>
+
+fn facts_of(lines: [Line]) -> Facts {
+  var facts = Facts()
+  for index, line in reverse lines {
+    parts = samples.kept_parts(lines, line.glyph).map(part => "{part.name}")
+    facts[line.glyph.name] = Fact {
+      reading: samples.reading_at(index + 1),
+      meaning: samples.meaning_at(index + 1),
+      is_circular: parts.size < line.parts.size,
+      parts,
+    }
+  }
+
+  facts
+}
+
+fn starter_facts() -> Facts {
+  var facts = Facts()
+  for line in starter.file.utf8_lossy().lines() {
+    if line.is_blank() or line.starts_with("#") { continue }
+    fields = line.split('|').map(field => "{field.trim()}")
+    parts = fields[3].words().map(part => "{part}")
+    facts[fields[0]] = Fact { reading: fields[1], meaning: fields[2], parts }
+  }
+
+  facts
+}
+
+fn name_of(facts: Facts, glyph: Str) -> Text {
+  if facts.get(glyph) is some(fact) { fact.meaning.cut(';').0 } else { "(no entry)" }
+}
+
+fn padded(glyph: Str) -> Text {
+  if glyph.size == 1 { "{glyph} " } else { glyph }
+}
+
+fn model_tree(facts: Facts, glyph: Str, edit seen: Set<Text>) -> List<Text> {
+  fact = facts.get(glyph) else return ["{padded(glyph)} (no entry)"]
+  reading = if fact.reading.is_empty() { "" } else { " {fact.reading}" }
+  mark = if fact.is_circular { " (circular)" } else { "" }
+  top = "{padded(glyph)}{reading} {name_of(facts, glyph)}{mark}"
+  if seen.has(glyph) and not fact.parts.is_empty() { return ["{top} (as above)"] }
+
+  seen.add(glyph)
+  var tree: List<Text> = [top]
+  for index, part in fact.parts {
+    (first, later) = if index == fact.parts.size - 1 { ("└─ ", "   ") } else { ("├─ ", "│  ") }
+    for at, row in model_tree(facts, part, edit seen) {
+      tree.push("{if at == 0 { first } else { later }}{row}")
+    }
+  }
+
+  tree
+}
+
+// Returns the glyph in the row that's drawn highlighted. `previous` is the one from the last frame.
+fn expect_details_of_highlighted(frame: Frame, facts: Facts, previous: Str) -> Text {
+  highlighted = highlighted_in(frame, "Candidates")
+  expect highlighted.size == 1
+  glyph = highlighted[0].cut(' ').0
+  fact = facts.get(glyph) else panic("{glyph} has no entry")
+  expect highlighted[0].words().list() == "{glyph} {fact.reading} {fact.meaning}".words().list()
+
+  var seen = Set<Text>()
+  heading: List<Text> = ["{padded(glyph)} {fact.reading}".trim_end(), fact.meaning, "─"]
+  expected = heading + model_tree(facts, glyph, edit seen)
+  drawn = texts_in(frame, "Details")
+    .filter(row => not row.is_empty())
+    .map(row => if row.starts_with(" ─") { "─" } else { "{row.trim_prefix(" ")}" })
+  expect drawn.size == min(expected.size, panel_in(frame, "Details").size)
+
+  // It may have been scrolled, but only since this candidate was highlighted.
+  last_top = if glyph == previous { expected.size - drawn.size } else { 0 }
+  expect any top in 0..=last_top { drawn == expected[top..top + drawn.size] }
+  glyph
+}
+
+// Most of the events that a frame listens for are clicks, so keys are drawn separately.
+table Typed   | keys: Str {
+  tab         | "\t"
+  right       | "\x1b[C"
+  down        | "\x1b[B"
+  page_down   | "\x1b[6~"
+  end         | "\x1b[F"
+  backspace   | "\x7f"
+  escape      | "\x1b"
+  find_glyph  | "/b"
+  find_tone   | "/YIN"
+  find_number | "/2"
+}
+
+type Step = typed(Typed) | enter | event(u8)
+type Steps = List<Step> where it.size <= 16
+
+fn Screen.take_step(edit self, step: Step) -> Frame {
+  match step {
+    :typed(typed) => @press(typed.keys)
+    :enter => @press("\r")
+    :event(choice) => {
+      // After a q the program has ended, and the remaining steps would test nothing.
+      events = @session.active_events().filter(event => event is not :key(:char('q'), _))
+      @session.send_event(events[choice % events.size])
+      @press("")
+    }
+  }
+}
+
+test "the details are those of the row that's drawn highlighted, in a long list" (steps: Steps) {
+  facts = starter_facts()
+  var screen = Screen(starter.file.utf8_lossy(), (160, 20))  // No meaning is cut at this width.
+  var glyph = expect_details_of_highlighted(screen.press(""), facts, "")
+  for step in steps {
+    glyph = expect_details_of_highlighted(screen.take_step(step), facts, glyph)
+  }
+}
+
+fn expect_lists_as_modeled(frame: Frame, lines: [Line], picks: [Glyph]) {
+  facts = facts_of(lines)
+  query = frame.text().cut_text("matching: ").1?.cut('_').0
+  parts = samples.model_palette(lines, picks).filter(part => {
+    fact = facts.get(part.name)
+    labels: List<Str> = [
+      part.name,
+      name_of(facts, part.name),
+      fact?.meaning else "",
+      (fact?.reading else "").replace("ī", "i"),
+    ]
+    labels.any(label => label.contains((query else "").lower_ascii().trim()))
+  })
+
+  expect frame.text().contains("╭ Parts ({parts.size})")
+  expect screens.tiles_in(frame, "Parts").filter(tile => not tile.starts_with("No part")).sorted()
+    == parts.map(part => "{part.name} {name_of(facts, part.name)}")
+  if not picks.is_empty() {
+    expect screens.tiles_in(frame, "Picked")
+      == picks.map(part => "{part.name} {name_of(facts, part.name)}")
+  }
+
+  rows = texts_in(frame, "Candidates").filter_map(row => row.words().first())
+  expect rows.sorted() == samples.model_candidates(lines, picks).map(glyph => glyph.name)
+}
+
+test "every panel shows what the file says, after any keys and clicks" (
+  first: Line,
+  rest: List<Line>,
+  steps: Steps,
+) {
+  lines = [first] + rest
+  var screen = Screen(samples.file_of(lines), (120, 24))
+  var frame = screen.press(""), glyph = ""
+  for step in [Step.typed(:escape)] + steps {
+    chosen = ui.highlighted_text(frame).cut(' ').0
+    is_adding = step is :enter and screen.session.focused_name() == "palette"
+    before = screen.picks()
+    frame = screen.take_step(step)
+    if is_adding { expect screen.picks() == before + chosen }
+    if frame.text().contains("Problems in your file") { continue }
+
+    picks = screen.picks().char_list().filter_map(char => Glyph.from_name("{char}"))
+    expect_lists_as_modeled(frame, lines, picks)
+    glyph = expect_details_of_highlighted(frame, facts_of(lines), glyph)
   }
 }

@@ -1,0 +1,85 @@
+// Runs the view with no terminal, and reads what it has drawn.
+import unicode
+import extra/term_ui as ui
+import extra/tui { Frame, Style }
+import ./app { App }
+import ./linking
+import ./samples { glyphs_of }
+import ./view
+
+pub data Screen { state: App, session: ui.Session }
+
+pub fn Screen.new(file: Str, size: (Int, Int) = (80, 24)) -> Screen {
+  Screen { state: App.new(linking.load(file, "")), session: ui.Session.new(size) }
+}
+
+pub fn Screen.press(edit self, keys: Str) -> Frame {
+  @session.send_keys(keys)
+  @session.render((edit provider) => with ui.View = edit provider { view.show(edit @state) })
+}
+
+pub fn Screen.picks(self) -> Text { glyphs_of(@state.search.known.value, @state.search.picks) }
+
+// One column of one row. A wide glyph is in its first cell, and its other cells have no text.
+pub data Cell { text: Text, style: Style }
+
+pub fn cells_of(frame: Frame) -> List<List<Cell>> {
+  frame.runs().map(runs => {
+    var row = List<Cell>()
+    for run in runs {
+      for glyph in unicode.graphemes(run.text) {
+        row.push(Cell { text: glyph, style: run.style })
+        for _ in 1..unicode.display_width(glyph) { row.push(Cell { text: "", style: run.style }) }
+      }
+    }
+
+    row
+  })
+}
+
+// The text without a scrollbar, or the spaces at its end.
+pub fn text_of(cells: [Cell]) -> Text {
+  cells.map(cell => cell.text).join("").replace("┃", " ").trim_end()
+}
+
+// A border's first and last rows and columns.
+pub data Box { top: Int, bottom: Int, left: Int, right: Int }
+
+pub fn box_of(cells: [List<Cell>], title: Str) -> Box {
+  for top, row in cells {
+    for left, corner in row {
+      if corner.text != "╭" or not text_of(row[left..]).starts_with("╭ {title}") { continue }
+      across = row[left..].find_where(cell => cell.text == "╮") else panic("{title} has no end")
+      down = cells[top..].find_where(below => below.get(left)?.text == "╰")
+        else panic("{title} has no bottom")
+      return Box { top, bottom: top + down, left, right: left + across }
+    }
+  }
+
+  panic("{title} isn't on the screen")
+}
+
+// The cells inside the border that has this title.
+pub fn panel_in(frame: Frame, title: Str) -> List<List<Cell>> {
+  cells = cells_of(frame)
+  box = box_of(cells, title)
+  cells[box.top + 1..box.bottom].map(row => copy row[box.left + 1..box.right])
+}
+
+pub fn texts_in(frame: Frame, title: Str) -> List<Text> {
+  panel_in(frame, title).map(row => text_of(row))
+}
+
+// A list's selected row is reversed if the list has the focus, and underlined if it hasn't.
+pub fn highlighted_in(frame: Frame, title: Str) -> List<Text> {
+  panel_in(frame, title)
+    .filter(row => row.any(cell => cell.style.reverse or cell.style.underline))
+    .map(row => text_of(row))
+}
+
+// Each tile's narrow glyph and its name, if tiles are at least three spaces apart.
+pub fn tiles_in(frame: Frame, title: Str) -> List<Text> {
+  texts_in(frame, title)
+    .flat_map(row => row.split_text("   ").map(tile => tile.words().list().join(" ")))
+    .filter(tile => not tile.is_empty())
+}
