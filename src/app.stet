@@ -1,5 +1,6 @@
 // The state of the interface, and what the user can do to it.
 import text_search
+import unicode
 import ./dictionary { Character, Id }
 import ./linking { Loaded }
 import ./problems { Problem }
@@ -9,6 +10,8 @@ pub type App {
   pub readonly search: Search,
   // The state is copied for each key, and this list may be long.
   pub readonly problems: Frozen<List<Problem>>,
+  // In columns, of all the dictionary's readings.
+  pub readonly widest_reading: Int,
   pub is_showing_problems: Bool = false,
   // What has been typed to find a part by name, or none if keys are commands.
   pub readonly query: Text? = none,
@@ -40,8 +43,14 @@ pub fn App.new(take loaded: Loaded) -> App {
   claim result.search.known.characters == loaded.dictionary.characters
   claim result.search.picks.is_empty() and result.problems.value == loaded.problems
 
+  widths = loaded.dictionary.characters.map(character => unicode.display_width(character.reading))
   everything = Search.new(loaded.dictionary)
-  App { shown_parts: everything.palette, search: everything, problems: Frozen.of(loaded.problems) }
+  App {
+    widest_reading: widths.max() else 0,
+    shown_parts: everything.palette,
+    search: everything,
+    problems: Frozen.of(loaded.problems),
+  }
 }
 
 pub fn App.character(self, id: Id) -> read Character { @search.known.characters[id] }

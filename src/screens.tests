@@ -20,6 +20,14 @@ pub fn Screen.press(edit self, keys: Str) -> Frame {
 
 pub fn Screen.picks(self) -> Text { glyphs_of(@state.search.known.value, @state.search.picks) }
 
+// What a terminal shows once it has been sent this frame. A frame's own text comes up short after a
+// cluster of more than 16 code points, but what's sent puts the cursor right.
+pub fn on_terminal(frame: Frame) -> Frame {
+  var display = tui.Display.new(tui.Modes {}), terminal = tui.Pane.new(frame.columns, frame.rows, 0)
+  _ = terminal.push(display.draw(frame))
+  terminal.frame(0)
+}
+
 // One column of one row. A wide glyph is in its first cell, and its other cells have no text.
 pub data Cell { text: Text, style: Style }
 

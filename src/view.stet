@@ -9,6 +9,14 @@ import ./dictionary { Character, Id }
 // The least room for a part's glyph, its name and the gap after it.
 const tile_width = 16
 
+// Most glyphs are two columns wide.
+const glyph_width = 2
+
+// The candidates' readings get as much room as the widest needs, within these limits. The least
+// fits any syllable of pinyin.
+const min_reading_width = 6
+const max_reading_width = 12
+
 const muted = Style { dim: true }
 const picked = Style { color: :green, bold: true }
 const warning = Style { color: :red }
@@ -135,17 +143,18 @@ fn tiles(name: Str, count: Size, cursor: Size, height: ui.Length, tile: fn(Size)
 }
 
 fn part_tile(part: Character, style: Style) {
-  ui.label("{glyph_cell(part)} {part.name()}", style: style)
+  ui.label("{fitted(part.glyph, glyph_width)} {part.name()}", style: style)
 }
 
 fn candidates_panel(edit state: App) {
   candidates = state.search.candidates
+  reading_width = state.widest_reading.clamp(min_reading_width, max_reading_width)
   ui.panel("Candidates ({candidates.size})", width: :weighted(2), () => {
     cursor = ui.list("candidates", candidates.size, state.candidate_cursor, index => {
       candidate = state.character(candidates[index])
       runs: List<Run> = [
-        Run { text: "{glyph_cell(candidate)} " },
-        Run { text: "{unicode.pad_end(candidate.reading, 6)} ", style: pinyin },
+        Run { text: "{fitted(candidate.glyph, glyph_width)} " },
+        Run { text: "{fitted(candidate.reading, reading_width)} ", style: pinyin },
         Run { text: candidate.meaning },
       ]
       ui.styled_text(runs, wraps: false)
@@ -226,5 +235,8 @@ fn problems_dialog(edit state: App) {
   })
 }
 
-// Most glyphs are two columns wide. A narrow one is padded, so that what follows it lines up.
-fn glyph_cell(character: Character) -> Text { unicode.pad_end(character.glyph, 2) }
+// A narrow glyph is padded. The details have no columns, so a wider one is shown whole there.
+fn glyph_cell(character: Character) -> Text { unicode.pad_end(character.glyph, glyph_width) }
+
+// Pads or cuts the text to this width, so that what follows it lines up.
+fn fitted(text: Str, width: Int) -> Text { unicode.pad_end(unicode.truncate(text, width), width) }
