@@ -62,7 +62,7 @@ pub fn kept_parts(lines: [Line], whole: Glyph) -> List<Glyph> {
 }
 
 // The model writes every character out in full, and counts what it sees.
-fn expanded(lines: [Line], whole: Glyph) -> List<Glyph> {
+pub fn expanded(lines: [Line], whole: Glyph) -> List<Glyph> {
   kept_parts(lines, whole).flat_map(part => expanded(lines, part)) + [whole]
 }
 

@@ -87,3 +87,22 @@ test "the candidates and the palette agree with the model" (lines: List<Line>, s
       == names(model_palette(lines, picks))
   }
 }
+
+test "both lists are in the model's order, and ties go by the lines" (lines: List<Line>) {
+  search = picking(samples.file_of(lines), "")
+  listed = Set.of(lines.map(line => line.glyph)).keys()
+  expect search.listed()
+    == names(listed.sorted_by(whole => samples.expanded(lines, whole).size)).join("")
+
+  // Parts with no entry come after those with one, in the order that they're first named.
+  named = Set.of(listed + listed.flat_map(whole => samples.written_parts(lines, whole))).keys()
+  counts =
+    named.map(part => (part, listed.count(whole => samples.kept_parts(lines, whole).has(part))))
+  offered = counts.filter(((_, count)) => count > 0).sorted_by(((_, count)) => -count)
+  expect search.offered() == names(offered.map(((part, _)) => part)).join("")
+}
+
+test "in a tie, the user's lines come before the starter's" {
+  known = linking.load("山 | shān | hill |\n一 | yī | one |", orchard).dictionary
+  expect Search.new(known).listed().starts_with("山一木口士")
+}
