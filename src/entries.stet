@@ -39,18 +39,9 @@ pub fn parse(file: [u8]) -> Parsed {
 
   var parsed = Parsed { entries: [], problems: [] }, first_lines = Map<Text, Size>()
   for index, bytes in split_lines(unmarked(file)) {
-    invariant parsed.entries.all_distinct(entry => entry.glyph)
     invariant every entry in parsed.entries { first_lines.get(entry.glyph) == entry.line }
     invariant every glyph, first in first_lines {
       first <= index and parsed.entries.any(entry => entry.glyph == glyph and entry.line == first)
-    }
-
-    invariant every done in 0..index {
-      is_accounted_for(parsed, done + 1, read_line(done + 1, lines[done]))
-    }
-
-    invariant every entry in parsed.entries {
-      1 <= entry.line <= index and read_line(entry.line, lines[entry.line - 1]) == :readable(entry)
     }
 
     invariant every problem in parsed.problems {

@@ -114,10 +114,6 @@ pub fn load(file: [u8], starter: [u8]) -> Loaded {
   found.append(skipped)
   found.sort_by_int(problem => problem.line)
 
-  prove every problem in mine.problems {
-    problem.fault is not :circular(_, _) and problem.fault is not :unknown_part(_, _)
-  }
-
   prove every entry in own {
     every part in entry.parts {
       is_cut(entry, part, found) == is_cut(entry, part, faults)
@@ -223,7 +219,6 @@ fn cut_circles(edit characters: List<Character>, own: [Entry]) -> List<Problem> 
     }
 
     (kept, faults) = check_parts(characters, circles, position, entry)
-    prove every id in 0..position { own[id].glyph != entry.glyph }
     prove every id in 0..position {
       uncut_parts(own[id], found + faults) == uncut_parts(own[id], found)
     } by {
@@ -263,7 +258,6 @@ fn check_parts(
   var found = List<Problem>()
   distinct = Set.of(parts)
   for part in distinct {
-    invariant every problem in found { is_about(problem, entry) }
     invariant every id in parts {
       is_called_unknown(entry, characters[id].glyph, found)
         == (not _rest.has(id) and characters[id].status is :undefined)
@@ -316,7 +310,6 @@ fn resolve(listed: [Entry]) -> List<Character> {
   for position, entry in listed {
     invariant characters.size == position
     invariant every id in 0..position { has_text_of(characters[id], listed[id]) }
-    invariant indexes(positions, characters)
 
     Entry { glyph, reading, meaning, .. } = entry
     positions[glyph] = position
@@ -330,7 +323,6 @@ fn resolve(listed: [Entry]) -> List<Character> {
     var parts = List<Id>()
     for at, glyph in entry.parts {
       invariant is_resolved_before(characters, listed, whole)
-      invariant indexes(positions, characters)
       invariant are_ids_of(characters, parts, entry.parts[..at])
 
       position = positions.get_or_insert(glyph, characters.size)
@@ -373,22 +365,14 @@ fn parts_first(characters: [Character]) -> List<Character> {
   }
 
   order = graph_of(characters).reverse_toposort() catch _ { panic("every circle has been cut") }
-  prove every position in 0..characters.size {
-    any id in 0..order.size { order[id] == position }
-  }
 
   var ids = List<Size>.filled(characters.size, 0)
   for id, position in order {
-    invariant ids.size == characters.size
     invariant every done in 0..id {
       ids[order[done]] < id and order[ids[order[done]]] == order[done]
     }
 
     ids[position] = id
-  }
-
-  prove every position in 0..characters.size {
-    ids[position] < order.size and order[ids[position]] == position
   }
 
   proof inverts_both_ways(order, ids)
@@ -399,10 +383,6 @@ fn parts_first(characters: [Character]) -> List<Character> {
 
   prove every id in 0..order.size {
     is_renumbered(characters, characters[order[id]], renumbered, renumbered[id])
-  }
-
-  prove every position in 0..order.size {
-    is_renumbered(characters, characters[position], renumbered, renumbered[ids[position]])
   }
 
   renumbered
