@@ -165,13 +165,15 @@ fn candidates_panel(edit state: App) {
 }
 
 fn details_panel(state: App) {
+  spec at_cursor = state.search.candidates.get(state.candidate_cursor)
+
   // The heading and the tree are those of the candidate at the cursor.
   claim before heading(character) {
-    state.highlighted_candidate() is some(id) and identical(character, state.character(id))
+    at_cursor is some(id) and identical(character, state.search.known.characters[id])
   }
 
   claim before breakdown.rows(known, root) {
-    identical(known, state.search.known.value) and state.highlighted_candidate() == root
+    identical(known, state.search.known.value) and at_cursor == root
   }
 
   ui.panel("Details", width: :weighted(3), padding: (1, 0), () => {
