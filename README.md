@@ -64,12 +64,37 @@ Each problem is reported with its line number, and the rest of the file still wo
 - A part with no line of its own is shown as "(no entry)", and can still be picked.
 
 ## What's proved
-For any set of characters once it's loaded, and after any sequence of adding and dropping parts:
+These hold for any file, and after any keys. They're about the program's answers, and don't say that it can't crash.
+
+**Loading** ([entries.stet](src/entries.stet), [linking.stet](src/linking.stet))
+- The file is cut into lines at each LF, CR LF or CR. Every line that isn't ignored becomes an entry or is reported with its number. A line that can be read is skipped only if an earlier one has the same character.
+- Each entry is loaded with its own reading, meaning and parts, in order and with their repeats. It loses a part only if that part is reported as circular on its line.
+- A starter character is loaded whole, unless your file has an entry for it. No character is loaded twice, and one with no entry has no parts.
+- A part in your file is reported as unknown exactly when it has no entry.
+
+These take one line's reading as given. Dropping a byte-order mark, telling a blank line or a comment from the rest, cutting a line into its fields and judging whether it's broken are only tested. So is finding the circles: that every line on one is reported, and that no other is called circular.
+
+**Searching** ([search.stet](src/search.stet), [dictionary.stet](src/dictionary.stet))
 - The candidates are exactly the characters with an entry that contain each picked part, at any depth, at least as many times as it was picked. A character contains itself once.
-- The palette has exactly the parts that would leave at least one candidate, and only those can be added.
+- The palette has exactly the parts that would leave at least one candidate, and only those can be added. Neither list has anything twice.
 - Adding or dropping a part never leaves an empty list, and changes no other pick.
 
-These are about the search's answers. They don't say that it can't crash.
+**The screen** ([app.stet](src/app.stet), [view.stet](src/view.stet), [breakdown.stet](src/breakdown.stet))
+- With no name typed, the list behind the Parts pane is the search's palette. With one, it's exactly the parts of that palette that match the name. What counts as a match is only tested.
+- Every tile in the Parts pane is made from a part of the search's palette, and adding the part at the cursor adds just that part.
+- Each of the three cursors is inside its list, unless that's empty.
+- The heading and the tree in Details are made from the candidate at the cursor.
+- In that tree, each row has exactly its character's parts below it, in order, unless an earlier row for that character has them.
+
+These stop at what the view is about to draw. That it's all drawn, in the right words and places, and that the row at the cursor is the highlighted one, is only tested.
+
+## What's checked at run time
+That no circle survives loading, and that each character is stored after its parts. The program would stop if either failed.
 
 ## What's only tested
-Reading the file and reporting its problems, the order of the lists, finding a part by name, the tree, the keys and everything that's drawn, including how wide characters line up. Loading and searching are also compared with a slow model on generated files, and the built program is run on files of 100,000 characters. That no circle survives loading is checked at run time. The starter set is tested for broken entries, but its readings and meanings weren't compared with a dictionary.
+Besides the above: the order of the lists and of the problems, the messages, what each key does, the options and exit codes, and how wide characters line up.
+- Loading is compared with a slow model on generated files that mix sound, broken, repeated and circular lines, with and without a starter set. So are the search's lists and their order, on files of readable lines.
+- After random keys and clicks, the four panes are read from the screen and compared with the file, including the tree of whichever row is drawn highlighted.
+- On generated mixes of wide and narrow characters, at 60 to 129 columns, the borders and columns are checked on an emulated terminal, and the borders again with the list of problems open. A real terminal or font may disagree about a character's width.
+- The built program is run on files of 100,000 characters.
+- The starter set is tested for broken entries, but its readings and meanings weren't compared with a dictionary.
