@@ -124,3 +124,10 @@ test "bytes that begin with a # are a comment only as far as their line goes" (n
   parsed = parse(concat(["#", noise, each("\n", "\r\n", "\r"), "𠂇 | | hand |"]))
   expect parsed.entries.last()?.glyph == "𠂇"
 }
+
+test "a character with an invisible joiner after it isn't taken for a new one" {
+  line =
+    each("木\u{200d} | mù | wood |", "杏 | xìng | apricot | 木\u{200c}", "\u{3164} | | filler |")
+  expect messages("{tree}\n{line}")
+    == ["line 2: skipped, as its character or one of its parts is invisible"]
+}
