@@ -131,3 +131,31 @@ test "a character with an invisible joiner after it isn't taken for a new one" {
   expect messages("{tree}\n{line}")
     == ["line 2: skipped, as its character or one of its parts is invisible"]
 }
+
+fn chars_with(property: Str) -> List<Char> {
+  bounds = unicode.property_ranges(property) else panic("Unicode has that property")
+  var chars = List<Char>()
+  for range in bounds.chunks(2) {
+    for code in range[0]..=range[1] {
+      chars.push(Char.of(u32(code)) else panic("it's a character"))
+    }
+  }
+
+  chars
+}
+
+test "every invisible character among the glyphs is reported, unless it selects a variant" {
+  selectors = Set.of(chars_with("Variation_Selector"))
+  (before, after) = each(("", ""), ("", "木"), ("木", ""), ("木", "\u{fe00}"), ("木 ", ""))
+  for unseen in chars_with("Default_Ignorable_Code_Point") {
+    field = "{before}{unseen}{after}"
+    parsed = parse("\n{field} | | one |\n林 | | two | {field}")
+    is_variant = before == "木" and selectors.has(unseen)
+    expect (parsed.entries.size, parsed.problems.size) == if is_variant { (2, 0) } else { (0, 2) }
+  }
+}
+
+test "a joiner between two visible characters makes one glyph" {
+  farmer = "\u{1f9d1}\u{200d}\u{1f33e}"
+  expect parse("{farmer} | | farmer |").entries.map(entry => entry.glyph) == [farmer]
+}
