@@ -156,10 +156,21 @@ fn glyphs(field: Str) -> List<Text> {
   var found = List<Text>()
   for word in field.words() {
     for glyph in unicode.graphemes(word) {
-      if unicode.display_width(glyph) == 0 { fail Fault.invisible_character }
+      if has_invisible_end(glyph) { fail Fault.invisible_character }
       found.push(glyph)
     }
   }
 
   found
+}
+
+// Such a glyph looks blank, or like another one. A variation selector isn't counted, since it's
+// there to choose a shape.
+fn has_invisible_end(glyph: Str) -> Bool {
+  last = glyph.char_list().last_where(char => not is_variation_selector(char)) else return true
+  unicode.is_default_ignorable(last) or unicode.display_width(glyph) == 0
+}
+
+fn is_variation_selector(char: Char) -> Bool {
+  char is '\u{180b}'..='\u{180d}' | '\u{180f}' | '\u{fe00}'..='\u{fe0f}' | '\u{e0100}'..='\u{e01ef}'
 }

@@ -42,7 +42,7 @@ test "a broken line is reported, and its neighbors are kept" {
     ("森林 | sēnlín | forest |", "its first field isn't one character"),
     ("林 | lín | | 木 木", "it has no meaning"),
     ("林 | lín | \x1b[2Jwoods |", "it has a control character"),
-    ("林 | lín | woods | 木\u{200b}木", "its character or one of its parts is invisible"),
+    ("林 | lín | woods | 木\u{200b}木", "its character or its parts have something invisible"),
     ("木 | mù | wood |", "木 is already on line 1"),
   ]
   for (line, reason) in cases {
@@ -129,7 +129,7 @@ test "a character with an invisible joiner after it isn't taken for a new one" {
   line =
     each("木\u{200d} | mù | wood |", "杏 | xìng | apricot | 木\u{200c}", "\u{3164} | | filler |")
   expect messages("{tree}\n{line}")
-    == ["line 2: skipped, as its character or one of its parts is invisible"]
+    == ["line 2: skipped, as its character or its parts have something invisible"]
 }
 
 fn chars_with(property: Str) -> List<Char> {

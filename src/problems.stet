@@ -21,7 +21,7 @@ fn Fault.message(self) -> Text {
     :control_character => "skipped, as it has a control character"
     :field_count(count) => "skipped, as it has {count.with_noun("field", "fields")} and needs 4: character | reading | meaning | parts"
     :not_one_character => "skipped, as its first field isn't one character"
-    :invisible_character => "skipped, as its character or one of its parts is invisible"
+    :invisible_character => "skipped, as its character or its parts have something invisible"
     :no_meaning => "skipped, as it has no meaning"
     :duplicate(glyph, first_line) => "skipped, as {glyph} is already on line {first_line}"
     :unknown_part(glyph, part) => "{glyph} has the part {part}, which has no entry"
