@@ -205,3 +205,9 @@ test "circles are found in every way that three characters can be each other's p
     expect_as_modeled(file, [], "\n")
   }
 }
+
+test "a part's name ends at a wide semicolon too, and is never blank" {
+  expect load("木 | mù | tree；wood |", "").character("木").name() == "tree"
+  expect load("木 | mù | ; tree |", "").character("木").name() == "tree"
+  expect load("木 | mù | \u{200b} |", "").messages() == ["line 1: skipped, as it has no meaning"]
+}
