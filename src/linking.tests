@@ -1,3 +1,4 @@
+import unicode
 import ./problems { Fault }
 import ./samples { Glyph, Line, file_of, glyphs_of, id_of, orchard }
 
@@ -210,4 +211,25 @@ test "a part's name ends at a wide semicolon too, and is never blank" {
   expect load("木 | mù | tree；wood |", "").character("木").name() == "tree"
   expect load("木 | mù | ; tree |", "").character("木").name() == "tree"
   expect load("木 | mù | \u{200b} |", "").messages() == ["line 1: skipped, as it has no meaning"]
+}
+
+table Piece      | text: Str {
+  word           | "w"
+  semicolon      | ";"
+  wide_semicolon | "；"
+  space          | " "
+  wide_space     | "\u{3000}"
+  unseen         | "\u{200b}"
+}
+
+test "a character is named by its first visible meaning, or else reported" (pieces: List<Piece>) {
+  loaded = load("木 | mù | {pieces.map(piece => piece.text).join("")} |", "")
+  stretches = pieces.split_where(piece => piece is :semicolon | :wide_semicolon)
+  if stretches.first_where(stretch => stretch.has(:word)) is some(first) {
+    expect loaded.problems.is_empty()
+    expect loaded.character("木").name()
+      == unicode.words(first.map(piece => piece.text).join("")).join(" ")
+  } else {
+    expect loaded.problems == [Problem { line: 1, fault: :no_meaning }]
+  }
 }
