@@ -20,6 +20,7 @@
 - Ties in either list go by the order of the lines, with the user's file before the starter set.
 - A circle that runs through the starter set is cut at the user's line. If the user's line for a starter character is skipped, the starter's entry stays.
 - Parts may be written with or without spaces between them, and the wide bar ｜ separates fields too. A line is broken if it has a control character, or if its character or a part is invisible or ends in something invisible, other than a variation selector.
+- The wide semicolon ； separates meanings too. A meaning with nothing visible in it doesn't count, and a line that has no other is broken.
 - A line ends with LF, CR LF or CR. A comment with any other kind of line break inside it, such as U+2028, is broken, since it could hide an entry.
 - Characters are compared as written, so the radical symbol ⽊ (U+2F4A) isn't 木.
 - After the picks change, the first candidate is highlighted. The palette's cursor goes to the part that was added or dropped, or to the first part if that one isn't offered.

@@ -56,7 +56,7 @@ It's UTF-8 text, with a line for each character. [src/starter.txt](src/starter.t
     龙 | lóng | dragon |
     笼 | lóng | cage; steamer basket | ⺮ 龙
 
-Lines can be in any order. The reading and the parts may be blank. List a part as many times as it occurs. The palette calls a part by its meaning, up to the first semicolon.
+Lines can be in any order. The reading and the parts may be blank. List a part as many times as it occurs. The palette calls a part by its first meaning, so put a semicolon between meanings.
 
 Each problem is reported with its line number, and the rest of the file still works:
 - A line that can't be read, or a second line for the same character, is skipped.

@@ -1,6 +1,8 @@
 // The characters and what they're made of, with no circles.
 part dictionary_proofs
 
+import ./meanings
+
 // A position in `Dictionary.characters`.
 pub type Id = Size
 
@@ -22,7 +24,8 @@ pub data Character {
 
 // The palette calls a part by the first of its meanings.
 pub fn Character.name(self) -> Str {
-  if @status is :undefined { "(no entry)" } else { @meaning.cut(';').0.trim() }
+  if @status is :undefined { return "(no entry)" }
+  meanings.senses(@meaning).first() else panic("a line with no meaning is skipped")
 }
 
 // A character comes after all of its parts. That rules out circles, and lets one pass over the list

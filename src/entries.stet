@@ -4,6 +4,7 @@
 //
 // Each line is judged by itself, so a broken one can't spoil another.
 import unicode
+import ./meanings
 import ./problems { Fault, Problem }
 
 // A glyph is one character as a person sees it, which may be several code points.
@@ -146,7 +147,7 @@ fn parse_entry(line: Size, bytes: [u8]) -> Entry {
   [character, reading, meaning, parts] = fields else fail Fault.field_count(fields.size)
   characters = glyphs(character)
   [glyph] = characters else fail Fault.not_one_character
-  if meaning.is_empty() { fail Fault.no_meaning }
+  if meanings.senses(meaning).is_empty() { fail Fault.no_meaning }
 
   Entry { line, glyph, reading, meaning, parts: glyphs(parts) }
 }
