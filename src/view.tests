@@ -110,6 +110,20 @@ test "an exact name comes before an earlier part that only contains it" {
   expect ui.highlighted_text(screen.press("/ear")).trim() == "耳 ear"
 }
 
+test "a later meaning or one of several readings is an exact match too" {
+  file = """
+    心 | xīn | heart |
+    耳 | ěr | handle; ear |
+    上 | shàng | up |
+    行 | xíng, háng | walk |
+    全 | | all | 心 耳 上 行
+    """
+  (typed, part) = each(("ear", "耳"), ("hang", "行"))
+  var screen = Screen(file)
+  _ = screen.press("/{typed}\r")
+  expect screen.picks() == part
+}
+
 test "a name doesn't bring back a part that would leave nothing" {
   expect text_after("\r\r/mouth\r").contains("No part by that name can be added.")
   expect picks_after("\r\r/mouth\r") == "木木"
