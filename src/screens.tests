@@ -20,6 +20,8 @@ pub fn Screen.press(edit self, keys: Str) -> Frame {
 
 pub fn Screen.picks(self) -> Text { glyphs_of(@state.search.known.value, @state.search.picks) }
 
+pub fn Screen.shown_parts(self) -> Text { glyphs_of(@state.search.known.value, @state.shown_parts) }
+
 // What a terminal shows once it has been sent this frame. A frame's own text comes up short after a
 // cluster of more than 16 code points, but what's sent puts the cursor right.
 pub fn on_terminal(frame: Frame) -> Frame {

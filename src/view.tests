@@ -124,6 +124,47 @@ test "a later meaning or one of several readings is an exact match too" {
   expect screen.picks() == part
 }
 
+// Each of these is inside the next, so most matches aren't exact.
+type Word = an | han | shan
+type Words = List<Word> where it.size <= 3
+data Labeled { readings: Words, senses: Words }
+
+table Divider    | text: Str {
+  space          | " "
+  comma          | ", "
+  semicolon      | "; "
+  slash          | "/"
+  wide_comma     | "，"
+  wide_semicolon | "；"
+  list_comma     | "、"
+}
+
+test "exact matches come first, wherever they are among a part's readings and meanings" (
+  parts: [Labeled; 4],
+  divider: Divider,
+  typed: Word,
+) {
+  var file = "", glyphs = "", exact = "", partial = ""
+  for index, part in parts {
+    glyph = "{samples.nth_glyph(index)}"
+    reading = part.readings.map(word => word.name.replace("a", "à")).join(divider.text)
+    senses = part.senses.map(word => "; {word.name}").join("")
+    file.add("{glyph} | {reading} | first{senses} |\n")
+    glyphs.add(glyph)
+
+    words = part.readings + part.senses
+    if words.has(typed) {
+      exact.add(glyph)
+    } else if words.any(word => word.name.contains(typed.name)) {
+      partial.add(glyph)
+    }
+  }
+
+  var screen = Screen("{file}全 | | whole | {glyphs}")
+  _ = screen.press("/{typed.name}")
+  expect screen.shown_parts() == exact + partial
+}
+
 test "a name doesn't bring back a part that would leave nothing" {
   expect text_after("\r\r/mouth\r").contains("No part by that name can be added.")
   expect picks_after("\r\r/mouth\r") == "木木"
