@@ -3,6 +3,7 @@ import text_search
 import unicode
 import ./dictionary { Character, Id }
 import ./linking { Loaded }
+import ./meanings
 import ./problems { Problem }
 import ./search { Search }
 
@@ -136,7 +137,7 @@ pub fn App.find_parts(edit self, query: Str) {
   wanted = wanted_by(query)
   @shown_parts = @search.palette
     .filter(id => answers_to(@character(id), wanted))
-    .sorted_by(id => wanted.is_empty() or not labels(@character(id)).has(wanted))
+    .sorted_by(id => wanted.is_empty() or not is_called(@character(id), wanted))
   @query = query
   @part_cursor = 0
 }
@@ -145,6 +146,14 @@ fn wanted_by(query: Str) -> Text { text_search.fold(query.trim()) }
 
 fn answers_to(part: Character, wanted: Str) -> Bool {
   labels(part).any(label => label.contains(wanted))
+}
+
+// Whether the text is a whole label, or one of several readings or senses.
+fn is_called(part: Character, wanted: Str) -> Bool {
+  readings =
+    unicode.split_where(part.reading, char => char is ' ' | ',' | ';' | '/' | '，' | '；' | '、')
+  labels(part).has(wanted)
+    or (readings + meanings.senses(part.meaning)).any(one => text_search.fold(one) == wanted)
 }
 
 fn labels(part: Character) -> List<Text> {
