@@ -165,6 +165,18 @@ test "exact matches come first, wherever they are among a part's readings and me
   expect screen.shown_parts() == exact + partial
 }
 
+test "a name is found however it's spaced, as it is in the file" {
+  space = each(" ", "  ", "\u{3000}", "\u{a0}")
+  typed = each(
+    "{space}wine{space}jar{space}",
+    "wine\x1b[200~{space}jar\x1b[201~",
+    "\x1b[200~wine{space}\x1b[201~jar",
+  )
+  var screen = Screen("酉 | yǒu | wine{space}jar |\n酒 | jiǔ | alcohol | 酉")
+  _ = screen.press("/{typed}")
+  expect screen.shown_parts() == "酉"
+}
+
 test "a name doesn't bring back a part that would leave nothing" {
   expect text_after("\r\r/mouth\r").contains("No part by that name can be added.")
   expect picks_after("\r\r/mouth\r") == "木木"
