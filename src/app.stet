@@ -142,7 +142,8 @@ pub fn App.find_parts(edit self, query: Str) {
   @part_cursor = 0
 }
 
-fn wanted_by(query: Str) -> Text { text_search.fold(query.trim()) }
+// It's spaced as the file's fields are.
+fn wanted_by(query: Str) -> Text { text_search.fold(unicode.words(query).join(" ")) }
 
 fn answers_to(part: Character, wanted: Str) -> Bool {
   labels(part).any(label => label.contains(wanted))

@@ -55,7 +55,8 @@ fn type_query(edit state: App, event: Event) -> Bool {
   var query = copy (state.query else return false)
   match event {
     :key(:char(char), :plain) => state.find_parts("{query}{char}")
-    :paste(text) => state.find_parts(query + unicode.words(text).join(" "))
+    :paste(text) =>
+      state.find_parts(query + unicode.split_where(text, char => char.is_space()).join(" "))
     :key(:backspace, _) => if query.pop() is none {
       state.stop_finding()
     } else {
