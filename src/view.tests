@@ -78,6 +78,12 @@ test "the tree marks what's circular or has no entry" {
   expect details_in(screen.press(""))[2..] == ["回 huí return (circular)", "└─ 口 (no entry)"]
 }
 
+test "a long name doesn't hide that a part was expanded above" {
+  var screen =
+    Screen("哥 | gē | brother | 可 可\n可 | kě | can, may, able to, to approve, to permit | 口")
+  expect details_in(screen.press("\t{end}")).last()?.ends_with("… (as above)") == true
+}
+
 test "a tall tree scrolls, and the next one starts at its top" {
   var screen = Screen(samples.tower(40, 1))
   expect details_in(screen.press("\t{end}\t{end}")).last()?.ends_with("level 0") == true
