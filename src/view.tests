@@ -84,6 +84,19 @@ test "a long name doesn't hide that a part was expanded above" {
   expect details_in(screen.press("\t{end}")).last()?.ends_with("… (as above)") == true
 }
 
+test "a row keeps its glyph and its marks, however long its reading and name are" (
+  reading: u8,
+  name: u8,
+  extra_columns: u8,
+) {
+  file =
+    "哥 | gē | brother | 可 可\n可 | {"ě".repeat(reading % 60)} | n{"宽".repeat(name % 40)} | 口 可"
+  var screen = Screen(file, (60 + extra_columns % 70, 24))
+  tree = details_in(screen.press("\t{end}"))[3..]
+  expect tree[0].starts_with("├─ 可") and tree[0].ends_with(" (circular)")
+  expect tree[2].starts_with("└─ 可") and tree[2].ends_with(" (circular) (as above)")
+}
+
 test "a tall tree scrolls, and the next one starts at its top" {
   var screen = Screen(samples.tower(40, 1))
   expect details_in(screen.press("\t{end}\t{end}")).last()?.ends_with("level 0") == true
