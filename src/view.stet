@@ -17,6 +17,9 @@ const glyph_width = 2
 const min_reading_width = 6
 const max_reading_width = 12
 
+// A list that can scroll keeps this much of its width for the bar.
+const scrollbar_width = 1
+
 const muted = Style { dim: true }
 const picked = Style { color: :green, bold: true }
 const warning = Style { color: :red }
@@ -191,7 +194,7 @@ fn details(state: App, id: Id) {
   tree = breakdown.rows(state.search.known.value, id)
   ui.with_size((width, _) => ui.scroll_list("details", tree.size, at => {
     if at == 0 { heading(state.character(id)) }
-    tree_row(state, tree[at], breakdown.branches(tree, at, width / 2))
+    tree_row(state, tree[at], breakdown.branches(tree, at, width / 2), width - scrollbar_width)
   }))
 }
 
@@ -204,19 +207,28 @@ fn heading(character: Character) {
   ui.separator()
 }
 
-fn tree_row(state: App, row: breakdown.Row, branches: Str) {
+// The reading and the name get the room that's left, so that they can't push the marks out of
+// sight.
+fn tree_row(state: App, row: breakdown.Row, branches: Str, width: Int) {
   part = state.character(row.id)
   style = if state.search.picks.has(row.id) { picked } else { Style {} }
-  var runs: List<Run> = [
-    Run { text: branches, style: muted },
-    Run { text: glyph_cell(part), style },
-  ]
-  if not part.reading.is_empty() { runs.push(Run { text: " {part.reading}", style: pinyin }) }
-  runs.push(Run { text: " {part.name()}", style })
-  if part.status is :circular { runs.push(Run { text: " (circular)", style: warning }) }
-  if row.is_repeat { runs.push(Run { text: " (as above)", style: muted }) }
-  ui.styled_text(runs, wraps: false)
+  start: List<Run> = [Run { text: branches, style: muted }, Run { text: glyph_cell(part), style }]
+
+  var words = List<Run>(), marks = List<Run>()
+  if not part.reading.is_empty() { words.push(Run { text: " {part.reading}", style: pinyin }) }
+  words.push(Run { text: " {part.name()}", style })
+  if part.status is :circular { marks.push(Run { text: " (circular)", style: warning }) }
+  if row.is_repeat { marks.push(Run { text: " (as above)", style: muted }) }
+
+  room = max(width - width_of(start) - width_of(marks), 0)
+  ui.row(() => {
+    ui.styled_text(start, wraps: false, width: :fixed(width_of(start)))
+    ui.styled_text(words, wraps: false, width: :at_most(room))
+    ui.styled_text(marks, wraps: false)
+  })
 }
+
+fn width_of(runs: [Run]) -> Size { runs.sum(run => unicode.display_width(run.text)) }
 
 fn problems_notice(edit state: App) {
   count = state.problems.value.size

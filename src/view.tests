@@ -97,6 +97,11 @@ test "a row keeps its glyph and its marks, however long its reading and name are
   expect tree[2].starts_with("└─ 可") and tree[2].ends_with(" (circular) (as above)")
 }
 
+test "where there's no room for both, a row keeps its glyph and cuts its marks" {
+  var screen = Screen("哥 | gē | brother | 可 可\n可 | kě | can | 口 可", (30, 24))
+  expect details_in(screen.press("\t{end}")).last() == "└─ 可 (circu…"
+}
+
 test "a tall tree scrolls, and the next one starts at its top" {
   var screen = Screen(samples.tower(40, 1))
   expect details_in(screen.press("\t{end}\t{end}")).last()?.ends_with("level 0") == true
