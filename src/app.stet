@@ -151,14 +151,19 @@ fn answers_to(part: Character, wanted: Str) -> Bool {
 
 // Whether the text is a whole label, or one of several readings or senses.
 fn is_called(part: Character, wanted: Str) -> Bool {
-  readings =
-    unicode.split_where(part.reading, char => char is ' ' | ',' | ';' | '/' | '，' | '；' | '、')
-  labels(part).has(wanted)
-    or (readings + meanings.senses(part.meaning)).any(one => text_search.fold(one) == wanted)
+  [glyph, reading, meaning] = labels(part)
+  wanted == glyph
+    or wanted == reading
+    or wanted == meaning
+    or unicode.split_where(reading, separates_readings).has(wanted)
+    or meanings.senses(meaning).has(wanted)
 }
 
-fn labels(part: Character) -> List<Text> {
-  [part.glyph[..], part.reading, part.name(), part.meaning].map(label => text_search.fold(label))
+fn separates_readings(char: Char) -> Bool { char is ' ' | ',' | ';' | '/' | '，' | '；' | '、' }
+
+fn labels(part: Character) -> [Text; 3] {
+  meaning = if part.status is :undefined { part.name() } else { part.meaning[..] }
+  [text_search.fold(part.glyph), text_search.fold(part.reading), text_search.fold(meaning)]
 }
 
 pub fn App.stop_finding(edit self) {
