@@ -102,14 +102,10 @@ pub fn App.add_highlighted_part(edit self) {
 
 // The palette's cursor goes to the dropped part, so that one key puts it back.
 pub fn App.drop_pick(edit self, index: Size) {
-  claim @search.picks
-    == if index < (old @search.picks).size {
-      (old @search.picks).without(index)
-    } else {
-      old @search.picks
-    }
+  proved require index < @search.picks.size
+  claim @search.picks == (old @search.picks).without(index)
 
-  part = @search.picks.get(index) else return
+  part = @search.picks[index]
   var next = @search
   next.drop(index)
   @settle_on(next, part, @pick_cursor)
