@@ -2,9 +2,13 @@
 
 ## Open questions about the spec
 - **Does a character contain itself?** Here it does, once. Picking 木 lists 木 as well as 林, since the piece that a learner recognizes may be the whole character.
-- **May two different picks share strokes?** Here they may. Each part is counted by itself, so 林 and 木 together still list 林.
+- **May two different picks share strokes?** Here they may. Each part is counted by itself, so 林 and 木 together still list 林, and 氵 and 水 list 河. The alternative is that each pick needs strokes of its own.
 - **Does the user's file replace the starter set?** Here it adds to it, and wins where both have a character. `--no-starter` reads the file alone.
 - **How much of a faulty entry is lost?** As little as can be. A line that can't be read is skipped. A circular entry loses only the parts that lead back to it. An entry that names an unknown part is kept whole.
+- **Which line of a circle is at fault?** Here each of the user's lines is. If 木 is given the part 林 by mistake, a correct line for 林 is reported too and loses its 木, so picking 木 doesn't find 林 until the file is mended. The alternative is to cut one line only, which may be the correct one.
+- **How far should the starter set break characters down?** Here its basic parts have no parts, even where a learner may see one: 又 in 反, 小 in 少, 木 in 禾 and 大 in 犬. So picking 又 doesn't find 饭. The alternative is to list whatever can be seen, which makes the lists longer.
+- **Should a variant count as its plain character?** Here it doesn't. 木 with a variation selector, or the radical symbol ⽊, is a separate character. As a part it's reported as having no entry, in a message that seems to name 木. The alternative is to merge them, so that a variant couldn't have its own entry.
+- **Should terminals that draw ambiguous characters wide be supported?** Some that are set up for Chinese do that, and there the borders and tone marks would be out of line. The alternative is an option for them.
 
 ## Rules that must always hold
 1. If my character has the parts that I picked, it's in the list, however deeply they're nested.

@@ -84,17 +84,18 @@ These take one line's reading as given. Dropping a byte-order mark, telling a bl
 - Every tile in the Parts pane is made from a part of the search's palette, and adding the part at the cursor adds just that part.
 - Each of the three cursors is inside its list, unless that's empty.
 - The heading and the tree in Details are made from the candidate at the cursor.
-- In that tree, each row has exactly its character's parts below it, in order, unless an earlier row for that character has them.
+- In that tree, exactly its character's parts hang from each row, in order, unless an earlier row for that character has them. That they're listed directly under that row, with the right branch lines, is only tested.
 
 These stop at what the view is about to draw. That it's all drawn, in the right words and places, and that the row at the cursor is the highlighted one, is only tested.
 
 ## What's checked at run time
-That no circle survives loading, and that each character is stored after its parts. The program would stop if either failed.
+That no circle survives loading, that each character is stored after its parts, and that each entry has a name. The program would panic if one failed.
 
 ## What's only tested
 Besides the above: the order of the lists and of the problems, the messages, what each key does, the options and exit codes, and how wide characters line up.
 - Loading is compared with a slow model on generated files that mix sound, broken, repeated and circular lines, with and without a starter set. So are the search's lists and their order, on files of readable lines.
 - After random keys and clicks, the four panes are read from the screen and compared with the file, including the tree of whichever row is drawn highlighted.
 - On generated mixes of wide and narrow characters, at 60 to 129 columns, the borders and columns are checked on an emulated terminal, and the borders again with the list of problems open. A real terminal or font may disagree about a character's width.
+- Each of Unicode's invisible characters is tried before, after and in place of a glyph. Names, the order of exact matches and a tree row's marks are tested on generated readings and meanings.
 - The built program is run on files of 100,000 characters.
 - The starter set is tested for broken entries, but its readings and meanings weren't compared with a dictionary.
