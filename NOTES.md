@@ -1,24 +1,23 @@
 # Notes
 
 ## Open questions about the spec
-- **Does a character contain itself?** Here it does, once. Picking 木 lists 木 as well as 林, since the piece that a learner recognizes may be the whole character.
-- **May two different picks share strokes?** Here they may. Each part is counted by itself, so 林 and 木 together still list 林, and 氵 and 水 list 河. The alternative is that each pick needs strokes of its own.
-- **Does the user's file replace the starter set?** Here it adds to it, and wins where both have a character. `--no-starter` reads the file alone.
-- **How much of a faulty entry is lost?** As little as can be. A line that can't be read is skipped. A circular entry loses only the parts that lead back to it. An entry that names an unknown part is kept whole.
-- **Which line of a circle is at fault?** Here each of the user's lines is. If 木 is given the part 林 by mistake, a correct line for 林 is reported too and loses its 木, so picking 木 doesn't find 林 until the file is mended. The alternative is to cut one line only, which may be the correct one.
-- **How far should the starter set break characters down?** Here its basic parts have no parts, even where a learner may see one: 又 in 反, 小 in 少, 木 in 禾 and 大 in 犬. So picking 又 doesn't find 饭. The alternative is to list whatever can be seen, which makes the lists longer.
-- **Should a variant count as its plain character?** Here it doesn't. 木 with a variation selector, or the radical symbol ⽊, is a separate character. As a part it's reported as having no entry, in a message that seems to name 木. The alternative is to merge them, so that a variant couldn't have its own entry.
-- **Should terminals that draw ambiguous characters wide be supported?** Some that are set up for Chinese do that, and there the borders and tone marks would be out of line. The alternative is an option for them.
+None.
 
 ## Rules that must always hold
-1. If my character has the parts that I picked, it's in the list, however deeply they're nested.
+1. If the lines give my character the parts that I picked, it's in the list, however deeply they're nested. Only a part that's reported as circular is left out.
 2. If I pick a part twice, I only see characters that have it at least twice. Nothing is listed that lacks a pick.
 3. The palette never leads me to an empty list, and never withholds a part that would leave a candidate.
 4. Every circular or broken line in my file is reported with its number, and the other lines still work.
 5. The reading, meaning and tree on the screen are those of the highlighted candidate.
 6. Columns and borders stay lined up, whatever mix of wide and narrow characters my file has.
+7. A part with no entry is always reported, and the report never seems to deny an entry that a look-alike has.
 
 ## Other rules
+- A character contains itself once, so picking 木 lists 木 as well as 林.
+- Different picks may share strokes. Each part is counted by itself, so 林 and 木 together still list 林, and 氵 and 水 list 河.
+- The user's file adds to the starter set, and wins where both have a character.
+- A faulty entry loses as little as it can. One that names an unknown part is kept whole.
+- Each of the user's lines on a circle is reported and cut. If 木 is given the part 林 by mistake, a correct line for 林 loses its 木 too, until the file is mended.
 - The palette has only characters that are a part of some other character. Every entry is a candidate, including forms such as 氵 that never stand alone.
 - In the starter set a squeezed form has its full form as its only part, so picking 水 also finds 河.
 - Ties in either list go by the order of the lines, with the user's file before the starter set.
@@ -32,5 +31,5 @@
 - Finding a part by name ignores case, tone marks and extra spaces, and lists exact matches first. Any one of a part's meanings or readings is an exact match, and readings are separated by spaces, commas, semicolons or slashes. Finding ends when the picks change or the focus leaves the palette.
 - The tree shows picked parts in green. A compound part that recurs is expanded once, and marked "(as above)" after that. A long reading or name is cut to leave room for that mark and for "(circular)". A row that's too deep to indent begins with its depth.
 - Among the candidates, readings get as many columns as the widest one that's loaded, from 6 to 12. A longer reading is cut with an ellipsis, as is a glyph wider than two columns in any list. The details aren't cut to those widths.
-- Widths are Unicode's. Those that it calls ambiguous, such as tone marks and borders, count as one column.
+- Widths are Unicode's.
 - The exit code is 2 for a wrong option, a file that can't be opened or no terminal, and 130 after Ctrl-C.

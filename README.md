@@ -28,7 +28,7 @@ Finds a Chinese character by the parts that you can see in it. Pick a tree and a
      Arrows move  Bksp drop last  Tab pane  / find  c clear  q quit
 
 ## Running it
-Build it with `stet build`, and use a UTF-8 terminal with a Chinese font, 80 by 24 or larger.
+Build it with `stet build`, and use a UTF-8 terminal with a Chinese font, 80 by 24 or larger. Characters of ambiguous width, such as the borders and vowels with tone marks, count as one column, and the terminal has to draw them so. Some that are set up for Chinese draw them wide until you change that setting.
 
     tmp/main                          # the starter set of about 170 simplified characters
     tmp/main mine.txt                 # your file, on top of the starter set
