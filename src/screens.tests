@@ -9,8 +9,8 @@ import ./view
 
 pub data Screen { state: App, session: ui.Session }
 
-pub fn Screen.new(file: Str, size: (Int, Int) = (80, 24)) -> Screen {
-  Screen { state: App.new(linking.load(file, "")), session: ui.Session.new(size) }
+pub fn Screen.new(file: Str, size: (Int, Int) = (80, 24), starter: [u8] = "") -> Screen {
+  Screen { state: App.new(linking.load(file, starter)), session: ui.Session.new(size) }
 }
 
 pub fn Screen.press(edit self, keys: Str) -> Frame {
@@ -21,6 +21,18 @@ pub fn Screen.press(edit self, keys: Str) -> Frame {
 pub fn Screen.picks(self) -> Text { glyphs_of(@state.search.known.value, @state.search.picks) }
 
 pub fn Screen.shown_parts(self) -> Text { glyphs_of(@state.search.known.value, @state.shown_parts) }
+
+pub fn Screen.candidates(self) -> Text {
+  glyphs_of(@state.search.known.value, @state.search.candidates)
+}
+
+// Finds each part by its glyph and adds it. The palette has to offer it.
+pub fn Screen.pick(edit self, parts: Str) -> Frame {
+  before = @picks()
+  for part in parts.chars { _ = @press("/{part}\r") }
+  expect @picks() == before + parts
+  @press("")
+}
 
 // What a terminal shows once it has been sent this frame. A frame's own text comes up short after a
 // cluster of more than 16 code points, but what's sent puts the cursor right.
