@@ -1,5 +1,7 @@
 import ./linking
+import ./samples { glyphs_of, id_of }
 import ./screens { Screen, texts_in }
+import ./search { Search }
 
 test "the starter set has no broken, unknown or circular entries" {
   expect linking.load(file, "").problems.is_empty()
@@ -47,4 +49,54 @@ test "a part that's in plain sight inside another finds its character" {
     ("木口", "杏呆和枯架桔椅"),
   )
   expect listed_by(parts) == listed
+}
+
+// Each part, and then the other characters that it's seen in, once for each time that it's there.
+// This is written from the characters' shapes and not generated from starter.txt, so that a slip in
+// either shows. A change to that file has to be made here too.
+const sightings = """
+  木:禾林林森森森杏呆困休本体李果村树相想箱霜枯椅架采和菜桔香秋
+  口:杏呆枯椅架品品品回哭哭器器器器古叶吉舌占名加和问吗唱可奇哥哥歌歌胡吃茄桔咖咖糊点甜苦河湖
+  人:欠亻休体歌从从众众众坐坐他们仙 水:氵酒汁淡河湖洋 火:灬炒烤点淡淡炎炎秋
+  日:唱唱香明昌昌晶晶晶早草星时间 月:胡糊明朋朋湖 十:千枯古叶舌胡汁糊甜苦早草湖
+  女:奶她好妈安 子:李好字 心:想思 手:扌打 目:相想箱霜 耳:闻 田:鱼果鲜男思苗 土:坐 山:仙 雨:霜
+  米:粥粉糊 禾:和香秋 竹:⺮箱 食:饣饭饺饱 鱼:鲜 羊:鲜洋 马:吗妈 鸟:鸡鸭 虫:虾 犬:哭器 豕:家
+  门:问们间闻 刀:粉盆分 弓:粥粥 皿:盆 酉:酒 力:架加茄咖男 大:犬椅哭器奇天尖 小:少炒尖
+  一:鱼下本体虾鲜天 八:粉盆分 卜:下占虾点 千:舌甜 又:反对树饭鸡双双 寸:村对树时 丁:椅可奇哥哥歌歌打河
+  士:吉桔 夕:名多多 欠:歌 甘:甜 甲:鸭 下:虾 少:炒 也:他她 乃:奶 乞:吃 反:饭 包:饱 交:饺 考:烤 生:星
+  艹:菜茄苦草苗 宀:安字家 囗:困回 爫:采菜
+  亻:休体他们仙 氵:酒汁淡河湖洋 扌:打 饣:饭饺饱 灬:点 ⺮:箱
+  林:森 本:体 对:树 相:想箱霜 采:菜 古:枯胡糊苦湖 吉:桔 舌:甜 占:点 加:架茄咖 可:椅奇哥哥歌歌河
+  奇:椅 哥:歌 胡:糊湖 从:众坐 昌:唱 早:草 分:粉盆 炎:淡
+  """
+
+// The characters that are judged to have no parts. One that's added whole has to be listed here.
+const left_whole = "木口人水火日月女子心手目耳田土山雨米竹食羊马鸟虫豕门刀弓皿酉力大小一八卜十又寸丁士夕甘甲也乃乞包交考生艹宀囗爫"
+
+test "picking a part, any number of times, lists just the characters that it's seen in so often" {
+  known = linking.load("", file).dictionary
+  everything = Search.new(known)
+  var parts = ""
+  for sighting in sightings.words() {
+    (part, some(wholes)) = sighting.cut(':') else panic("{sighting} has no colon")
+    parts.add(part)
+    seen_in = (part + wholes).char_list()
+
+    var search = copy everything
+    for times in 1..=seen_in.size {
+      expected = Set.of(seen_in.filter(whole => seen_in.count(other => other == whole) >= times))
+      is_offered = search.add(id_of(known, part))
+      listed = if is_offered { glyphs_of(known, search.candidates) } else { "" }
+      expect (part, times, listed.char_list().sorted()) == (part, times, expected.keys().sorted())
+      if not is_offered { break }
+    }
+  }
+
+  expect glyphs_of(known, everything.palette).char_list().sorted() == parts.char_list().sorted()
+}
+
+test "no character is left without parts by oversight" {
+  characters = linking.load("", file).dictionary.characters
+  whole = characters.filter(each => each.parts.is_empty()).sorted_by(each => each.position)
+  expect whole.map(each => each.glyph).join("") == left_whole
 }
