@@ -19,6 +19,7 @@ None.
 - A faulty entry loses as little as it can. One that names an unknown part is kept whole.
 - Each of the user's lines on a circle is reported and cut. If 木 is given the part 林 by mistake, a correct line for 林 loses its 木 too, until the file is mended.
 - The palette has only characters that are a part of some other character. Every entry is a candidate, including forms such as 氵 that never stand alone.
+- In the starter set a basic part may have another that's in plain sight, as 反 has 又 and 鱼 has 田 and 一. Leftover strokes aren't listed.
 - In the starter set a squeezed form has its full form as its only part, so picking 水 also finds 河.
 - Ties in either list go by the order of the lines, with the user's file before the starter set.
 - A circle that runs through the starter set is cut at the user's line. If the user's line for a starter character is skipped, the starter's entry stays.

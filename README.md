@@ -5,22 +5,22 @@ Finds a Chinese character by the parts that you can see in it. Pick a tree and a
     ╭ Picked (2) ──────────────────────────────────────────────────────────────────╮
     │木 tree            口 mouth                                                   │
     ╰──────────────────────────────────────────────────────────────────────────────╯
-    ╭ Parts (10) ──────────────────────────────────────────────────────────────────╮
-    │十 ten             大 big              古 ancient         加 add              │
-    │可 can             力 strength         丁 cube            士 scholar          │
-    │吉 lucky           奇 strange                                                 │
+    ╭ Parts (11) ──────────────────────────────────────────────────────────────────╮
+    │十 ten             大 big              禾 grain           古 ancient          │
+    │加 add             可 can              力 strength        丁 cube             │
+    │士 scholar         吉 lucky            奇 strange                             │
     │                                                                              │
     │                                                                              │
     │                                                                              │
     ╰──────────────────────────────────────────────────────────────────────────────╯
-    ╭ Candidates (6) ──────────────╮╭ Details ─────────────────────────────────────╮
+    ╭ Candidates (7) ──────────────╮╭ Details ─────────────────────────────────────╮
     │杏 xìng   apricot             ││ 桔 jú                                        │
     │呆 dāi    dull; to stay       ││ tangerine                                    │
-    │枯 kū     withered            ││ ───────────────────────────────────────────  │
-    │架 jià    rack; frame         ││ 桔 jú tangerine                              │
-    │桔 jú     tangerine           ││ ├─ 木 mù tree                                │
-    │椅 yǐ     chair               ││ └─ 吉 jí lucky                               │
-    │                              ││    ├─ 士 shì scholar                         │
+    │和 hé     and; harmony        ││ ───────────────────────────────────────────  │
+    │枯 kū     withered            ││ 桔 jú tangerine                              │
+    │架 jià    rack; frame         ││ ├─ 木 mù tree                                │
+    │桔 jú     tangerine           ││ └─ 吉 jí lucky                               │
+    │椅 yǐ     chair               ││    ├─ 士 shì scholar                         │
     │                              ││    └─ 口 kǒu mouth                           │
     │                              ││                                              │
     │                              ││                                              │
@@ -46,6 +46,8 @@ Build it with `stet build`, and use a UTF-8 terminal with a Chinese font, 80 by 
 | / | Find a part by typing its name or reading. Esc cancels |
 | p | List the problems in your file, if it has any |
 | q | Quit |
+
+A part is found only where the lines list it. How far a character breaks down is a judgment: the starter set has 又 in 反 and 木 in 禾, but not 十 in 士 or 口 in 田. To break one down further, give it a line in your file.
 
 Candidates with the smallest breakdown come first, and so do the parts that the most characters use directly.
 
@@ -98,4 +100,4 @@ Besides the above: the order of the lists and of the problems, the messages, wha
 - On generated mixes of wide and narrow characters, at 60 to 129 columns, the borders and columns are checked on an emulated terminal, and the borders again with the list of problems open. A real terminal or font may disagree about a character's width.
 - Each of Unicode's invisible characters is tried before, after and in place of a glyph. Names, the order of exact matches and a tree row's marks are tested on generated readings and meanings.
 - The built program is run on files of 100,000 characters.
-- The starter set is tested for broken entries, but its readings and meanings weren't compared with a dictionary.
+- The starter set is tested for broken entries, and what each of its parts finds is compared with a list that was written by eye. Its parts, readings and meanings weren't compared with a dictionary.

@@ -3,7 +3,7 @@
 # Common simplified characters. The parts describe the printed shape, and not the history.
 # The palette calls a part by its meaning, up to the first semicolon.
 
-# Basic parts
+# Basic parts. A few have another in plain sight, and their leftover strokes aren't listed.
 木 | mù | tree; wood |
 口 | kǒu | mouth |
 人 | rén | person |
@@ -22,15 +22,15 @@
 山 | shān | mountain |
 雨 | yǔ | rain |
 米 | mǐ | rice |
-禾 | hé | grain |
+禾 | hé | grain | 木
 竹 | zhú | bamboo |
 食 | shí | food; to eat |
-鱼 | yú | fish |
+鱼 | yú | fish | 田 一
 羊 | yáng | sheep |
 马 | mǎ | horse |
 鸟 | niǎo | bird |
 虫 | chóng | insect; worm |
-犬 | quǎn | dog |
+犬 | quǎn | dog | 大
 豕 | shǐ | pig |
 门 | mén | door; gate |
 刀 | dāo | knife |
@@ -44,21 +44,21 @@
 八 | bā | eight |
 卜 | bǔ | foretell |
 十 | shí | ten |
-千 | qiān | thousand |
+千 | qiān | thousand | 十
 又 | yòu | again |
 寸 | cùn | inch |
 丁 | dīng | cube; fourth heavenly stem |
 士 | shì | scholar |
 夕 | xī | evening |
-欠 | qiàn | owe; to lack |
+欠 | qiàn | owe; to lack | 人
 甘 | gān | sweet |
 甲 | jiǎ | armor; first heavenly stem |
-下 | xià | below |
-少 | shǎo | few |
+下 | xià | below | 一 卜
+少 | shǎo | few | 小
 也 | yě | also |
 乃 | nǎi | thus |
 乞 | qǐ | beg |
-反 | fǎn | opposite |
+反 | fǎn | opposite | 又
 包 | bāo | wrap; bun |
 交 | jiāo | cross; to hand over |
 考 | kǎo | test; to examine |
