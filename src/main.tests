@@ -78,3 +78,30 @@ test "--check reads past a comment in a file whose lines end in CR" {
   Fs.files["mine.txt"] = copy "# Mine\r呆 | dāi | dull | 口 呆\r".bytes
   expect main() == 1 and Stdout.out == "line 2: 呆 is circular, so its part 呆 is left out\n"
 }
+
+fn checked(file: Str, options: [Text]) -> (u8, Text) {
+  run_as_written()
+  Env.arguments = options + ["--check", "mine.txt"]
+  Fs.files["mine.txt"] = copy file.bytes
+  code = main()
+  (code, Stdout.out.utf8_lossy())
+}
+
+test "--check tells a part with no entry from its look-alike in the starter set" {
+  (part, codes) = each(("\u{2f4a}", "U+2F4A"), ("木\u{fe00}", "U+6728 U+FE00"))
+  expect checked("杰 | jié | hero | {part} 灬", [])
+    == (1, "line 1: 杰 has the part {part} ({codes}), which has no entry; it isn't 木 (U+6728)\n")
+}
+
+test "--check gives no code points if no look-alike has an entry" {
+  report = """
+    line 1: 杰 has the part \u{2f4a}, which has no entry
+    line 1: 杰 has the part 灬, which has no entry
+    """
+  expect checked("杰 | jié | hero | \u{2f4a} 灬", ["--no-starter"]) == (1, "{report}\n")
+}
+
+test "--check names the look-alike when that's the rare one" {
+  expect checked("\u{2f4a} | mù | tree |\n林 | lín | woods | 木 木", ["--no-starter"])
+    == (1, "line 2: 林 has the part 木 (U+6728), which has no entry; it isn't \u{2f4a} (U+2F4A)\n")
+}

@@ -122,6 +122,19 @@ test "the last of many problems can be reached, and a sound file has no notice" 
   expect not text_after("p").contains("roblem")
 }
 
+test "a look-alike is told apart in the list of problems, and stays apart in the search" {
+  var screen = Screen("杰 | jié | hero | \u{2f4a} 灬", (each(60, 80, 120), 24), starter.file)
+  report = "line 1: 杰 has the part \u{2f4a} (U+2F4A), which has no entry; it isn't 木 (U+6728)"
+  rows = texts_in(screen.press("p"), "Problems")
+  expect rows[..rows.size - 1].join(" ").words().list() == report.words().list()
+
+  _ = screen.press("\x1b")
+  _ = screen.pick("木")
+  expect screen.candidates().contains("林") and not screen.candidates().contains("杰")
+  _ = screen.press("c/no entry\r")
+  expect screen.picks() == "\u{2f4a}" and screen.candidates() == "杰"
+}
+
 test "a part can be found by its name, a later meaning, its reading or its glyph" {
   typed = each("scholar", "SCH", "shi", "shì", "士", "\x1b[200~士\n\x1b[201~")
   expect picks_after("/{typed}\r") == "士"
