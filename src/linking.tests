@@ -233,3 +233,74 @@ test "a character is named by its first visible meaning, or else reported" (piec
     expect loaded.problems == [Problem { line: 1, fault: :no_meaning }]
   }
 }
+
+// Those of one family look alike. The families and the code points are written out by hand, so that
+// they share nothing with the code.
+table Form         | glyph: Str                 | family: Int | codes: Str {
+  tree             | "木"                       | 1           | "U+6728"
+  radical          | "\u{2f4a}"                 | 1           | "U+2F4A"
+  circled          | "\u{328d}"                 | 1           | "U+328D"
+  selected         | "木\u{e0100}"              | 1           | "U+6728 U+E0100"
+  selected_radical | "\u{2f4a}\u{fe00}\u{180b}" | 1           | "U+2F4A U+FE00 U+180B"
+  bracketed        | "\u{322d}"                 | 2           | "U+322D"
+  woods            | "林"                       | 3           | "U+6797"
+  compatible       | "\u{f9f4}"                 | 3           | "U+F9F4"
+  accented         | "\u{e9}"                   | 4           | "U+00E9"
+  combined         | "e\u{fe0f}\u{301}"         | 4           | "U+0065 U+FE0F U+0301"
+  letter           | "e"                        | 5           | "U+0065"
+  wide_letter      | "\u{ff45}"                 | 5           | "U+FF45"
+  capital          | "E"                        | 6           | "U+0045"
+}
+
+type Forms = List<Form> where it.size <= 4
+data FormLine { whole: Form, parts: Forms, is_broken: Bool }
+
+fn FormLine.text(self) -> Text {
+  meaning = if @is_broken { "" } else { "thing" }
+  "{@whole.glyph} | | {meaning} | {@parts.map(part => part.glyph).join(" ")}\n"
+}
+
+fn expect_look_alikes_named(lines: [FormLine], starter: [Form]) {
+  with_entries = lines.filter(line => not line.is_broken).map(line => line.whole) + starter
+  var expected = List<Text>(), seen = Set<Form>()
+  for index, line in lines {
+    if line.is_broken or seen.has(line.whole) { continue }
+    seen.add(line.whole)
+    for part in Set.of(line.parts) {
+      if with_entries.has(part) { continue }
+      start = "line {index + 1}: {line.whole.glyph} has the part {part.glyph}"
+      expected.push(
+        if with_entries.first_where(form => form.family == part.family) is some(other) {
+          "{start} ({part.codes}), which has no entry; it isn't {other.glyph} ({other.codes})"
+        } else {
+          "{start}, which has no entry"
+        }
+      )
+    }
+  }
+
+  loaded = load(
+    lines.map(line => line.text()).join(""),
+    starter.map(form => "{form.glyph} | | thing |\n").join(""),
+  )
+  expect loaded.messages().filter(message => message.contains("no entry")) == expected
+}
+
+test "a part with no entry is told from the first look-alike that has one" (
+  lines: List<FormLine>,
+  starter: Forms,
+) {
+  expect_look_alikes_named(lines, starter)
+}
+
+test "any two entries, in the file or the starter set, are told from any part that they resemble" {
+  user = FormLine { whole: :capital, parts: [each(Form.all)], is_broken: false }
+  for first in Form.all {
+    for second in Form.all {
+      lines = [first, second].map(whole => FormLine { whole, parts: [], is_broken: false })
+      expect_look_alikes_named([user] + lines, [])
+      expect_look_alikes_named([user, lines[0]], [second])
+      expect_look_alikes_named([user], [first, second])
+    }
+  }
+}
