@@ -26,7 +26,8 @@ None.
 - Parts may be written with or without spaces between them, and the wide bar ｜ separates fields too. A line is broken if it has a control character, or if its character or a part is invisible or ends in something invisible, other than a variation selector.
 - The wide semicolon ； separates meanings too. A meaning with nothing visible in it doesn't count, and a line that has no other is broken.
 - A line ends with LF, CR LF or CR. A comment with any other kind of line break inside it, such as U+2028, is broken, since it could hide an entry.
-- Characters are compared as written, so the radical symbol ⽊ (U+2F4A) isn't 木.
+- Characters are compared as written, so look-alikes are separate characters in the search. Two are look-alikes if they're equal once their variation selectors are dropped and they're put in NFKC.
+- A report gives every code point of a part with no entry and of its look-alike, each with at least four upper-case hex digits. Of several look-alikes it names the one on the earliest line, with the user's file before the starter set. One whose line was skipped has no entry, and isn't named.
 - After the picks change, the first candidate is highlighted. The palette's cursor goes to the part that was added or dropped, or to the first part if that one isn't offered.
 - Picked grows to three rows, and then scrolls to the newest pick. Its title gives the count.
 - Finding a part by name ignores case, tone marks and extra spaces, and lists exact matches first. Any one of a part's meanings or readings is an exact match, and readings are separated by spaces, commas, semicolons or slashes. Finding ends when the picks change or the focus leaves the palette.

@@ -65,6 +65,10 @@ Each problem is reported with its line number, and the rest of the file still wo
 - A circular entry loses the parts that lead back to it.
 - A part with no line of its own is shown as "(no entry)", and can still be picked.
 
+Text that's copied from a PDF may have a look-alike in place of a character, such as a radical symbol or a form with a variation selector. That's a separate character, so picking the usual one won't find it. If a part has no entry and a look-alike has one, the report tells them apart:
+
+    line 1: 杰 has the part ⽊ (U+2F4A), which has no entry; it isn't 木 (U+6728)
+
 ## What's proved
 These hold for any file, and after any keys. They're about the program's answers, and don't say that it can't crash.
 
@@ -98,6 +102,7 @@ Besides the above: the order of the lists and of the problems, the messages, wha
 - Loading is compared with a slow model on generated files that mix sound, broken, repeated and circular lines, with and without a starter set. So are the search's lists and their order, on files of readable lines.
 - After random keys and clicks, the four panes are read from the screen and compared with the file, including the tree of whichever row is drawn highlighted.
 - On generated mixes of wide and narrow characters, at 60 to 129 columns, the borders and columns are checked on an emulated terminal, and the borders again with the list of problems open. A real terminal or font may disagree about a character's width.
+- The reports of unknown parts are compared with a model on generated files of look-alikes.
 - Each of Unicode's invisible characters is tried before, after and in place of a glyph. Names, the order of exact matches and a tree row's marks are tested on generated readings and meanings.
 - The built program is run on files of 100,000 characters.
 - The starter set is tested for broken entries, and what each of its parts finds is compared with a list that was written by eye. Its parts, readings and meanings weren't compared with a dictionary.

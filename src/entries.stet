@@ -172,6 +172,6 @@ fn has_invisible_end(glyph: Str) -> Bool {
   unicode.is_default_ignorable(last) or unicode.display_width(glyph) == 0
 }
 
-fn is_variation_selector(char: Char) -> Bool {
+pub fn is_variation_selector(char: Char) -> Bool {
   char is '\u{180b}'..='\u{180d}' | '\u{180f}' | '\u{fe00}'..='\u{fe0f}' | '\u{e0100}'..='\u{e01ef}'
 }

@@ -5,6 +5,7 @@ part linking_proofs
 import graph { Graph }
 import ./dictionary { Character, Dictionary, Id }
 import ./entries { Entry, Parsed }
+import ./look_alikes { LookAlikes }
 import ./problems { Problem }
 
 // The problems are in the order of their lines.
@@ -44,7 +45,7 @@ spec fn says_circular(problem: Problem, entry: Entry, part: Text) -> Bool {
 
 spec fn says_unknown(problem: Problem, entry: Entry, part: Text) -> Bool {
   problem.line == entry.line
-    and problem.fault is :unknown_part(whole, named)
+    and problem.fault is :unknown_part(whole, named, _)
     and whole == entry.glyph
     and named == part
 }
@@ -109,7 +110,11 @@ pub fn load(file: [u8], starter: [u8]) -> Loaded {
   listed = overlay(own, entries.parse(starter).entries)
   var characters = resolve(listed)
   spec resolved = characters
-  var found = cut_circles(edit characters, own)
+
+  // Normalizing every glyph slows a large file's loading, and only an unknown part needs it.
+  has_unknown_part = characters.size > listed.size
+  alike = LookAlikes(if has_unknown_part { listed[..] } else { [] })
+  var found = cut_circles(edit characters, own, alike)
   spec faults = found
   found.append(skipped)
   found.sort_by_int(problem => problem.line)
@@ -177,7 +182,7 @@ fn overlay(own: [Entry], starter: [Entry]) -> List<Entry> {
 // Takes the parts that lead back to them from the user's entries, which come first in `characters`,
 // and returns those entries' problems. Every circle passes through one of them, so that's enough,
 // and a mistake in the file takes no parts from a starter entry.
-fn cut_circles(edit characters: List<Character>, own: [Entry]) -> List<Problem> {
+fn cut_circles(edit characters: List<Character>, own: [Entry], alike: LookAlikes) -> List<Problem> {
   proved require own.size <= characters.size, characters.all_distinct(character => character.glyph)
   proved require every id, entry in own {
     has_text_of(characters[id], entry) and are_ids_of(characters, characters[id].parts, entry.parts)
@@ -218,7 +223,7 @@ fn cut_circles(edit characters: List<Character>, own: [Entry]) -> List<Problem> 
       }
     }
 
-    (kept, faults) = check_parts(characters, circles, position, entry)
+    (kept, faults) = check_parts(characters, circles, alike, position, entry)
     prove every id in 0..position {
       uncut_parts(own[id], found + faults) == uncut_parts(own[id], found)
     } by {
@@ -242,6 +247,7 @@ fn cut_circles(edit characters: List<Character>, own: [Entry]) -> List<Problem> 
 fn check_parts(
   characters: [Character],
   circles: [u32],
+  alike: LookAlikes,
   whole: Id,
   entry: Entry,
 ) -> (List<Id>, List<Problem>) {
@@ -272,7 +278,8 @@ fn check_parts(
 
     glyph = characters[part].glyph
     if characters[part].status is :undefined {
-      found.push(Problem { line: entry.line, fault: :unknown_part(entry.glyph, glyph) })
+      look_alike = alike.first_for(glyph)
+      found.push(Problem { line: entry.line, fault: :unknown_part(entry.glyph, glyph, look_alike) })
     } else if circles[part] == circles[whole] {
       found.push(Problem { line: entry.line, fault: :circular(entry.glyph, glyph) })
     }

@@ -125,7 +125,7 @@ fn model_faults(file: [Written], lines: [Line], number: Size) -> List<Fault> {
   var faults = List<Fault>()
   for part in line.parts {
     if lines.all(other => other.glyph != part) {
-      faults.push_unique(:unknown_part(line.glyph.name, part.name))
+      faults.push_unique(:unknown_part(line.glyph.name, part.name, none))
     } else if samples.leads_to(lines, part, line.glyph) {
       faults.push_unique(:circular(line.glyph.name, part.name))
     }

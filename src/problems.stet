@@ -10,7 +10,7 @@ pub type Fault =
   | invisible_character
   | no_meaning
   | duplicate(glyph: Text, first_line: Size)
-  | unknown_part(glyph: Text, part: Text)
+  | unknown_part(glyph: Text, part: Text, look_alike: Text?)
   | circular(glyph: Text, part: Text)
 
 pub fn Problem.message(self) -> Text { "line {@line}: {@fault.message()}" }
@@ -24,7 +24,13 @@ fn Fault.message(self) -> Text {
     :invisible_character => "skipped, as its character or its parts have something invisible"
     :no_meaning => "skipped, as it has no meaning"
     :duplicate(glyph, first_line) => "skipped, as {glyph} is already on line {first_line}"
-    :unknown_part(glyph, part) => "{glyph} has the part {part}, which has no entry"
+    :unknown_part(glyph, part, none) => "{glyph} has the part {part}, which has no entry"
+    :unknown_part(glyph, part, some(look_alike)) => "{glyph} has the part {with_codes(part)}, which has no entry; it isn't {with_codes(look_alike)}"
     :circular(glyph, part) => "{glyph} is circular, so its part {part} is left out"
   }
+}
+
+fn with_codes(glyph: Str) -> Text {
+  codes = glyph.char_list().map(char => "U+{Int(char).hex(4).upper_ascii()}")
+  "{glyph} ({codes.join(" ")})"
 }

@@ -1,6 +1,6 @@
 #!/usr/bin/env python3
 """Runs the built program on files with about as many characters as Unicode has Chinese ones."""
-import contextlib, fcntl, os, pty, select, struct, subprocess, termios, time
+import contextlib, fcntl, os, pty, select, struct, subprocess, termios, time, unicodedata
 
 PROGRAM = os.environ["PROGRAM"]
 COUNT = 100_000
@@ -63,3 +63,15 @@ ring = write("ring.txt", lambda n: [n - 1])
 play(ring, [("", f"{COUNT:,} problems"), ("p" + END, f"line {COUNT}:")])
 check = subprocess.run([PROGRAM, "--check", ring], capture_output=True, timeout=60)
 assert check.returncode == 1 and check.stdout.count(b"is circular") == COUNT
+
+# Each character's part is a variant of itself, with no entry. Some of the characters are
+# compatibility forms, which have a look-alike on an earlier line.
+first_of, expected = {}, []
+with open("alike.txt", "w", encoding="utf-8") as file:
+    for line, glyph in enumerate(GLYPHS, 1):
+        file.write(f"{glyph} | | thing | {glyph}\ufe00\n")
+        first = first_of.setdefault(unicodedata.normalize("NFKC", glyph), glyph)
+        expected.append(f"line {line}: {glyph} has the part {glyph}\ufe00 (U+{ord(glyph):X} U+FE00), "
+                        f"which has no entry; it isn't {first} (U+{ord(first):X})")
+check = subprocess.run([PROGRAM, "--check", "alike.txt"], capture_output=True, timeout=60)
+assert check.returncode == 1 and check.stdout.decode().splitlines() == expected
