@@ -76,7 +76,7 @@ These hold for any file, and after any keys. They're about the program's answers
 - The file is cut into lines at each LF, CR LF or CR. Every line that isn't ignored becomes an entry or is reported with its number. A line that can be read is skipped only if an earlier one has the same character.
 - Each entry is loaded with its own reading, meaning and parts, in order and with their repeats. It loses a part only if that part is reported as circular on its line.
 - A starter character is loaded whole, unless your file has an entry for it. No character is loaded twice, and one with no entry has no parts.
-- A part in your file is reported as unknown exactly when it has no entry.
+- A part in your file is reported as unknown exactly when it has no entry. That report carries a look-alike exactly when one has an entry, and it's the first, with your file before the starter set. Which characters look alike, and the report's words, are only tested.
 
 These take one line's reading as given. Dropping a byte-order mark, telling a blank line or a comment from the rest, cutting a line into its fields and judging whether it's broken are only tested. So is finding the circles: that every line on one is reported, and that no other is called circular.
 

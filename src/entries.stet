@@ -38,6 +38,9 @@ pub fn parse(file: [u8]) -> Parsed {
       and is_deserved(result.entries, problem, read_line(problem.line, lines[problem.line - 1]))
   }
 
+  // One line by itself can't show that a part is unknown.
+  claim every problem in result.problems { problem.fault is not :unknown_part(_, _, _) }
+
   var parsed = Parsed { entries: [], problems: [] }, first_lines = Map<Text, Size>()
   for index, bytes in split_lines(unmarked(file)) {
     invariant every entry in parsed.entries { first_lines.get(entry.glyph) == entry.line }
@@ -49,6 +52,8 @@ pub fn parse(file: [u8]) -> Parsed {
       1 <= problem.line <= index
         and is_deserved(parsed.entries, problem, read_line(problem.line, lines[problem.line - 1]))
     }
+
+    invariant every problem in parsed.problems { problem.fault is not :unknown_part(_, _, _) }
 
     line = index + 1
     match take read_line(line, bytes) {
@@ -116,6 +121,7 @@ fn split_lines(file: [u8]) -> List<[u8]> {
 
 fn read_line(line: Size, bytes: [u8]) -> Content {
   claim if result is :readable(entry) { entry.line == line }
+  claim result is not :broken(:unknown_part(_, _, _))
 
   if is_ignored(bytes) { return :ignored }
   entry = parse_entry(line, bytes.trim()) catch fault { return :broken(fault) }

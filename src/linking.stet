@@ -5,7 +5,7 @@ part linking_proofs
 import graph { Graph }
 import ./dictionary { Character, Dictionary, Id }
 import ./entries { Entry, Parsed }
-import ./look_alikes { LookAlikes }
+import ./look_alikes { LookAlikes, first_look_alike }
 import ./problems { Problem }
 
 // The problems are in the order of their lines.
@@ -106,6 +106,13 @@ pub fn load(file: [u8], starter: [u8]) -> Loaded {
     mine.problems.has(problem) or any entry in mine.entries { is_about(problem, entry) }
   }
 
+  // An unknown part's report names its first look-alike with an entry, whenever there's one.
+  claim every problem in result.problems {
+    if problem.fault is :unknown_part(_, part, named) {
+      named == (first_look_alike(mine.entries, part) else first_look_alike(theirs, part))
+    }
+  }
+
   Parsed { entries: own, problems: skipped } = entries.parse(file)
   listed = overlay(own, entries.parse(starter).entries)
   var characters = resolve(listed)
@@ -116,6 +123,14 @@ pub fn load(file: [u8], starter: [u8]) -> Loaded {
   alike = LookAlikes(if has_unknown_part { listed[..] } else { [] })
   var found = cut_circles(edit characters, own, alike)
   spec faults = found
+  prove every problem in faults {
+    has_unknown_part or problem.fault is not :unknown_part(_, _, _)
+  }
+
+  prove every problem in faults {
+    if problem.fault is :unknown_part(_, part, named) { named == first_look_alike(listed, part) }
+  }
+
   found.append(skipped)
   found.sort_by_int(problem => problem.line)
 
@@ -175,6 +190,11 @@ fn overlay(own: [Entry], starter: [Entry]) -> List<Entry> {
     has_entry(result, glyph) == (has_entry(own, glyph) or has_entry(starter, glyph))
   }
 
+  claim every glyph: Text {
+    first_look_alike(result, glyph)
+      == (first_look_alike(own, glyph) else first_look_alike(starter, glyph))
+  }
+
   own_glyphs = Set.of(own.map(entry => entry.glyph))
   own + starter.filter(entry => not own_glyphs.has(entry.glyph))
 }
@@ -194,6 +214,7 @@ fn cut_circles(edit characters: List<Character>, own: [Entry], alike: LookAlikes
     any entry in own { is_about(problem, entry) }
   }
 
+  claim every problem in result { names_look_alike(problem, alike) }
   claim every id, entry in own {
     are_ids_of(characters, characters[id].parts, uncut_parts(entry, result))
   }
@@ -254,7 +275,10 @@ fn check_parts(
   proved require whole < characters.size, characters.all_distinct(character => character.glyph)
   proved require are_ids_of(characters, characters[whole].parts, entry.parts)
   claim are_ids_of(characters, result.0, uncut_parts(entry, result.1))
-  claim every problem in result.1 { is_about(problem, entry) }
+  claim every problem in result.1 {
+    is_about(problem, entry) and names_look_alike(problem, alike)
+  }
+
   claim every at, part in entry.parts {
     is_called_unknown(entry, part, result.1)
       == (characters[characters[whole].parts[at]].status is :undefined)

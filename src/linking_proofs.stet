@@ -64,6 +64,14 @@ spec fn is_same_apart_from_cuts(before: [Character], after: [Character], count: 
   }
 }
 
+spec fn names_look_alike(problem: Problem, alike: LookAlikes) -> Bool {
+  if problem.fault is :unknown_part(_, part, named) {
+    named == alike.stored_for(part)
+  } else {
+    true
+  }
+}
+
 // The parts that an entry keeps depend only on what's reported of that entry.
 proof fn same_cuts(entry: Entry, found: [Problem], others: [Problem]) {
   require every part in entry.parts { is_cut(entry, part, found) == is_cut(entry, part, others) }
