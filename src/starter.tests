@@ -51,6 +51,26 @@ test "a part that's in plain sight inside another finds its character" {
   expect listed_by(parts) == listed
 }
 
+test "picking a full form finds a character that has its squeezed form" {
+  (full, whole) =
+    each(("水", "河"), ("人", "休"), ("手", "打"), ("食", "饺"), ("火", "点"), ("竹", "箱"))
+  expect listed_by(full).contains(whole)
+}
+
+// A squeezed form is named for its full form and its place, as in "water, left".
+test "every squeezed form has its full form as its only part" {
+  characters = linking.load("", file).dictionary.characters
+  var squeezed = ""
+  for form in characters.sorted_by(each => each.position) {
+    (name, some("left" | "right" | "top" | "below")) = form.name().cut_text(", ") else continue
+    expect form.parts.map(part => (characters[part].name(), characters[part].reading[..]))
+      == [(name, form.reading[..])]
+    squeezed.add(form.glyph)
+  }
+
+  expect squeezed == "亻氵扌饣灬⺮"
+}
+
 // Each part, and then the other characters that it's seen in, once for each time that it's there.
 // This is written from the characters' shapes and not generated from starter.txt, so that a slip in
 // either shows. A change to that file has to be made here too.
