@@ -104,5 +104,6 @@ Besides the above: the order of the lists and of the problems, the messages, wha
 - On generated mixes of wide and narrow characters, at 60 to 129 columns, the borders and columns are checked on an emulated terminal, and the borders again with the list of problems open. A real terminal or font may disagree about a character's width.
 - The reports of unknown parts are compared with a model on generated files of look-alikes.
 - Each of Unicode's invisible characters is tried before, after and in place of a glyph. Names, the order of exact matches and a tree row's marks are tested on generated readings and meanings.
+- Generated parts, whether sound, circular or with no entry, are looked for by their glyphs, their readings, each meaning and "no entry".
 - The built program is run on files of 100,000 characters.
 - The starter set is tested for broken entries, and what each of its parts finds is compared with a list that was written by eye. Each squeezed form is tested to have its full form. The set's parts, readings and meanings weren't compared with a dictionary.

@@ -142,6 +142,71 @@ test "a part can be found by its name, a later meaning, its reading or its glyph
   expect picks_after("/tree\r/mouth\r") == "木口"
 }
 
+fn Screen.found_by(edit self, typed: Str) -> Text {
+  _ = @press("/{typed}")
+  found = @shown_parts()
+  _ = @press("\x1b")
+  found
+}
+
+test "a circular part is found by a later meaning, and one with no entry by those words" {
+  var screen = Screen("环 | huán | ring; loop | 环\n甲 | jiǎ | armor | 环 乙")
+  expect screen.found_by("loop") == "环" and screen.found_by("no entry") == "乙"
+}
+
+// None of these is inside another, or inside a reading.
+table Sense | written: Str  | typed: Str {
+  plain     | "ring"        | "ring"
+  spaced    | "to go round" | "to go round"
+  capital   | "Buddha"      | "buddha"
+  accented  | "café"        | "cafe"
+  chinese   | "圆圈"        | "圆圈"
+}
+
+type Senses = List<Sense> where 1 <= it.size <= 4
+type Standing = sound | circular | has_unknown_part | from_starter | no_entry
+data Described { standing: Standing, senses: Senses, has_wide_semicolons: Bool }
+
+test "a part of any kind is found by its glyph, its reading and each meaning, and by no other's" (
+  parts: [Described; 4],
+) {
+  glyphs = List.filled_by(parts.size, index => "{samples.nth_glyph(index)}")
+  var file = "全 | | whole | {glyphs.join(" ")} 乙\n", starter_file = ""
+  for index, part in parts {
+    divider = if part.has_wide_semicolons { "；" } else { "; " }
+    meaning = part.senses.map(sense => sense.written).join(divider)
+    line = "{glyphs[index]} | yīn{index} | {meaning} |"
+    match part.standing {
+      :sound => file.add("{line}\n")
+      :circular => file.add("{line} {glyphs[index]}\n")
+      :has_unknown_part => file.add("{line} 乙\n")
+      :from_starter => starter_file.add("{line}\n")
+      :no_entry => {}
+    }
+  }
+
+  var screen = Screen(file, starter: starter_file)
+  var without_entries = ""
+  for index, part in parts {
+    has_entry = part.standing is not :no_entry
+    if not has_entry { without_entries.add(glyphs[index]) }
+    expect screen.found_by(glyphs[index]) == glyphs[index]
+    expect screen.found_by("yin{index}") == if has_entry { glyphs[index][..] } else { "" }
+  }
+
+  expect screen.found_by("no entry").char_list().sorted() == "乙{without_entries}".char_list()
+  for sense in Sense.all {
+    var expected = ""
+    for index, part in parts {
+      if part.standing is not :no_entry and part.senses.has(sense) { expected.add(glyphs[index]) }
+    }
+
+    for typed in [sense.written, sense.typed] {
+      expect screen.found_by(typed).char_list().sorted() == expected.char_list()
+    }
+  }
+}
+
 test "an exact name comes before an earlier part that only contains it" {
   var screen = Screen("心 | xīn | heart |\n耳 | ěr | ear |\n恥 | chǐ | shame | 耳 心")
   expect ui.highlighted_text(screen.press("/ear")).trim() == "耳 ear"
