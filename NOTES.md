@@ -32,7 +32,7 @@ None.
 - Picked grows to three rows, and then scrolls to the newest pick. Its title gives the count.
 - Any part can be found by any of its meanings, and one with no entry by "no entry".
 - Finding a part by name ignores case, tone marks and extra spaces, and lists exact matches first. Any one of a part's meanings or readings is an exact match, and readings are separated by spaces, commas, semicolons or slashes. Finding ends when the picks change or the focus leaves the palette.
-- The tree shows picked parts in green. A compound part that recurs is expanded once, and marked "(as above)" after that. A long reading or name is cut to leave room for that mark and for "(circular)". A row that's too deep to indent begins with its depth.
+- The tree and the tiles show just the picked parts in green. A compound part that recurs is expanded once, and marked "(as above)" after that. A long reading or name is cut to leave room for that mark and for "(circular)". A row that's too deep to indent begins with its depth.
 - Among the candidates, readings get as many columns as the widest one that's loaded, from 6 to 12. A longer reading is cut with an ellipsis, as is a glyph wider than two columns in any list. The details aren't cut to those widths.
 - Widths are Unicode's.
 - The exit code is 2 for a wrong option, a file that can't be opened or no terminal, and 130 after Ctrl-C.

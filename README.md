@@ -100,7 +100,7 @@ That no circle survives loading, that each character is stored after its parts, 
 ## What's only tested
 Besides the above: the order of the lists and of the problems, the messages, what each key does, the options and exit codes, and how wide characters line up.
 - Loading is compared with a slow model on generated files that mix sound, broken, repeated and circular lines, with and without a starter set. So are the search's lists and their order, on files of readable lines.
-- After random keys and clicks, the four panes are read from the screen and compared with the file, including the tree of whichever row is drawn highlighted.
+- After random keys and clicks, the four panes are read from the screen and compared with the file, including the tree of whichever row is drawn highlighted, and which parts are green.
 - On generated mixes of wide and narrow characters, at 60 to 129 columns, the borders and columns are checked on an emulated terminal, and the borders again with the list of problems open. A real terminal or font may disagree about a character's width.
 - The reports of unknown parts are compared with a model on generated files of look-alikes.
 - Each of Unicode's invisible characters is tried before, after and in place of a glyph. Names, the order of exact matches and a tree row's marks are tested on generated readings and meanings.

@@ -99,6 +99,14 @@ pub fn highlighted_in(frame: Frame, title: Str) -> List<Text> {
     .map(row => text_of(row))
 }
 
+// The words that are green in each row, with one space between them.
+pub fn green_in(frame: Frame, title: Str) -> List<Text> {
+  panel_in(frame, title).map(row => {
+    shown = row.map(cell => if cell.style.color is :green { cell.text[..] } else { " " }).join("")
+    shown.words().list().join(" ")
+  })
+}
+
 // Each tile's narrow glyph and its name, if tiles are at least three spaces apart.
 pub fn tiles_in(frame: Frame, title: Str) -> List<Text> {
   texts_in(frame, title)

@@ -1,6 +1,6 @@
 import extra/tui { Frame }
 import ./samples { Glyph, Line, orchard }
-import ./screens { Screen, highlighted_in, on_terminal, panel_in, texts_in }
+import ./screens { Screen, green_in, highlighted_in, on_terminal, panel_in, texts_in }
 import ./starter
 
 const right = "\x1b[C"
@@ -76,6 +76,16 @@ test "the highlighted candidate shows its reading, its meaning and its tree" {
 test "the tree marks what's circular or has no entry" {
   var screen = Screen("回 | huí | return | 回 口")
   expect details_in(screen.press(""))[2..] == ["回 huí return (circular)", "└─ 口 (no entry)"]
+}
+
+test "the tree shows the picked parts in green, at any depth, and no others" {
+  var screen = Screen("", starter: starter.file)
+  _ = screen.pick("木口")
+  frame = screen.press("\t{end}{up}")
+  expect details_in(frame)[2..].map(row => row.trim_start()) == [
+    "桔 jú tangerine", "├─ 木 mù tree", "└─ 吉 jí lucky", "├─ 士 shì scholar", "└─ 口 kǒu mouth",
+  ]
+  expect green_in(frame, "Details")[..8] == ["", "", "", "", "木 tree", "", "", "口 mouth"]
 }
 
 test "a long name doesn't hide that a part was expanded above" {
@@ -433,6 +443,25 @@ fn expect_details_of_highlighted(frame: Frame, facts: Facts, previous: Str) -> T
   glyph
 }
 
+// In the tree and among the tiles, a picked part's glyph and name are green, and nothing else is.
+fn expect_picks_in_green(frame: Frame, facts: Facts, picks: Str) {
+  rows = texts_in(frame, "Details")
+  separator = rows.find_where(row => row.starts_with(" ─")) else -1
+  for at, green in green_in(frame, "Details") {
+    glyph = rows[at].words().first_where(word => word is not "├─" | "└─" | "│")
+    if at > separator and glyph is some(part) and picks.contains(part) {
+      expect green == "{part} {name_of(facts, part)}"
+    } else {
+      expect green == ""
+    }
+  }
+
+  for title in ["Picked", "Parts"] {
+    tiles = screens.tiles_in(frame, title).filter(tile => picks.contains(tile.cut(' ').0))
+    expect green_in(frame, title).filter(row => not row.is_empty()).join(" ") == tiles.join(" ")
+  }
+}
+
 // Most of the events that a frame listens for are clicks, so keys are drawn separately.
 table Typed   | keys: Str {
   tab         | "\t"
@@ -517,6 +546,21 @@ test "every panel shows what the file says, after any keys and clicks" (
     picks = screen.picks().char_list().filter_map(char => Glyph.from_name("{char}"))
     expect_lists_as_modeled(frame, lines, picks)
     glyph = expect_details_of_highlighted(frame, facts_of(lines), glyph)
+    expect_picks_in_green(frame, facts_of(lines), screen.picks())
+  }
+}
+
+test "a picked part is green wherever it is in a tree, even if it's circular or has no entry" {
+  lines: List<Line> = [
+    Line { glyph: :a, parts: [:b, :c, :b] },
+    Line { glyph: :b, parts: [:c, :b, :d] },
+    Line { glyph: :c, parts: [:e] },
+    Line { glyph: :e, parts: [] },
+  ]
+  var screen = Screen(samples.file_of(lines), (120, 40))
+  _ = screen.pick(each("", "b") + each("", "c") + each("", "d") + each("", "ee"))
+  for keys in ["\t", down, down, down] {
+    expect_picks_in_green(screen.press(keys), facts_of(lines), screen.picks())
   }
 }
 
