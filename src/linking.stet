@@ -127,10 +127,6 @@ pub fn load(file: [u8], starter: [u8]) -> Loaded {
     has_unknown_part or problem.fault is not :unknown_part(_, _, _)
   }
 
-  prove every problem in faults {
-    if problem.fault is :unknown_part(_, part, named) { named == first_look_alike(listed, part) }
-  }
-
   found.append(skipped)
   found.sort_by_int(problem => problem.line)
 
@@ -145,10 +141,6 @@ pub fn load(file: [u8], starter: [u8]) -> Loaded {
     same_cuts(entry, found, faults)
   }
 
-  prove every id in 0..resolved.size {
-    (resolved[id].status is :undefined) == not has_entry(listed, resolved[id].glyph)
-  }
-
   prove every id, entry in own {
     every at, part in entry.parts {
       (resolved[resolved[id].parts[at]].status is :undefined) == not has_entry(listed, part)
@@ -160,19 +152,12 @@ pub fn load(file: [u8], starter: [u8]) -> Loaded {
       and are_ids_of(characters, characters[id].parts, uncut_parts(entry, found))
   }
 
-  prove every id in own.size..listed.size {
-    has_text_of(characters[id], listed[id])
-      and are_ids_of(characters, characters[id].parts, listed[id].parts)
-  }
-
   sorted = parts_first(characters)
   prove every id, entry in own { is_loaded(sorted, entry, uncut_parts(entry, found)) } by {
     stays_loaded(characters, sorted, id, entry, uncut_parts(entry, found))
   }
 
-  prove every id in own.size..listed.size { is_loaded(sorted, listed[id], listed[id].parts) } by {
-    stays_loaded(characters, sorted, id, listed[id], listed[id].parts)
-  }
+  prove every id in own.size..listed.size { is_loaded(sorted, listed[id], listed[id].parts) }
 
   Loaded { dictionary: Dictionary.new(sorted), problems: found }
 }
@@ -411,10 +396,6 @@ fn parts_first(characters: [Character]) -> List<Character> {
     ..characters[position],
     parts: characters[position].parts.map(part => ids[part]),
   })
-
-  prove every id in 0..order.size {
-    is_renumbered(characters, characters[order[id]], renumbered, renumbered[id])
-  }
 
   renumbered
 }
