@@ -27,7 +27,7 @@ None.
 - The wide semicolon ； separates meanings too. A meaning with nothing visible in it doesn't count, and a line that has no other is broken.
 - A line ends with LF, CR LF or CR. A comment with any other kind of line break inside it, such as U+2028, is broken, since it could hide an entry.
 - Characters are compared as written, so look-alikes are separate characters in the search. Two are look-alikes if they're equal once their variation selectors are dropped and they're put in NFKC.
-- A report gives every code point of a part with no entry and of its look-alike, each with at least four upper-case hex digits. Of several look-alikes it names the one on the earliest line, with the user's file before the starter set. One whose line was skipped has no entry, and isn't named.
+- If a part with no entry has a look-alike that has one, the report gives every code point of both, each with at least four upper-case hex digits. Of several look-alikes it names the one on the earliest line, with the user's file before the starter set. One whose line was skipped has no entry, and isn't named.
 - After the picks change, the first candidate is highlighted. The palette's cursor goes to the part that was added or dropped, or to the first part if that one isn't offered.
 - Picked grows to three rows, and then scrolls to the newest pick. Its title gives the count.
 - Any part can be found by any of its meanings, and one with no entry by "no entry".

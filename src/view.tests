@@ -145,6 +145,12 @@ test "a look-alike is told apart in the list of problems, and stays apart in the
   expect screen.picks() == "\u{2f4a}" and screen.candidates() == "杰"
 }
 
+test "a report that wraps can be read to its end, as the last of many" {
+  var screen = Screen("{"oops\n".repeat(99)}杰 | jié | hero | \u{2f4a}", starter: starter.file)
+  _ = screen.press("p")
+  expect screen.press(end).text().contains("(U+6728)")
+}
+
 test "a part can be found by its name, a later meaning, its reading or its glyph" {
   typed = each("scholar", "SCH", "shi", "shì", "士", "\x1b[200~士\n\x1b[201~")
   expect picks_after("/{typed}\r") == "士"

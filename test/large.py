@@ -75,3 +75,4 @@ with open("alike.txt", "w", encoding="utf-8") as file:
                         f"which has no entry; it isn't {first} (U+{ord(first):X})")
 check = subprocess.run([PROGRAM, "--check", "alike.txt"], capture_output=True, timeout=60)
 assert check.returncode == 1 and check.stdout.decode().splitlines() == expected
+play("alike.txt", [("", f"{COUNT:,} problems"), ("p" + END, f"(U+{ord(GLYPHS[-1]):X})")])
