@@ -21,7 +21,7 @@ spec fn children(tree: [Row], at: Int) -> [Id] {
 
 spec fn listed_parts(known: Dictionary, row: Row) -> [Id] {
   if not row.is_repeat and row.id < known.characters.size {
-    known.characters[row.id].parts
+    known.characters[row.id].parts.map(part => part.id)
   } else {
     []
   }
@@ -74,7 +74,7 @@ pub fn rows(known: Dictionary, root: Id) -> List<Row> {
     proof no_children_yet(done, done.size)
     proof no_children_yet(waiting, done.size)
     spec rest = waiting
-    parts = known.characters[row.id].parts
+    parts = known.characters[row.id].part_ids()
     is_repeat = not parts.is_empty() and expanded.has(row.id)
     if not is_repeat {
       expanded.add(row.id)

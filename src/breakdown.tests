@@ -35,7 +35,7 @@ test "each row is followed by exactly its parts, unless an earlier row was" (lin
     for at, row in tree {
       below = tree.filter(other => other.parent == at).map(other => other.id)
       is_new = tree[..at].all(earlier => earlier.id != row.id)
-      expect below == if is_new { known.characters[row.id].parts } else { List<Id>() }
+      expect below == if is_new { known.characters[row.id].part_ids() } else { List<Id>() }
     }
   }
 }

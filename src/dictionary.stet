@@ -2,6 +2,7 @@
 part dictionary_proofs
 
 import ./meanings
+import ./places { Placement }
 
 // A position in `Dictionary.characters`.
 pub type Id = Size
@@ -11,16 +12,21 @@ pub type Status =
   | circular   // It has lost the parts that led back to it.
   | undefined  // It's named as a part, but has no entry of its own.
 
+// An immediate part, and where it is in its character.
+pub data Part { id: Id, placement: Placement }
+
 pub data Character {
   glyph: Text,
   reading: Text,
   meaning: Text,
   // Only the immediate parts. One that occurs twice is listed twice.
-  parts: List<Id>,
+  parts: List<Part>,
   status: Status,
   // Its place among the entries as they were read, which settles ties.
   position: Size,
 }
+
+pub fn Character.part_ids(self) -> List<Id> { @parts.map(part => part.id) }
 
 // The palette calls a part by the first of its meanings.
 pub fn Character.name(self) -> Str {
@@ -42,11 +48,11 @@ pub type Dictionary {
   claim every id in 0..@characters.size { (@use_counts[id] > 0) == is_part(@characters, id) }
 
 pub fn are_parts_first(characters: [Character]) -> Bool {
-  every id in 0..characters.size { characters[id].parts.all(part => part < id) }
+  every id in 0..characters.size { characters[id].parts.all(part => part.id < id) }
 }
 
 pub spec fn is_part(characters: [Character], id: Int) -> Bool {
-  any whole in 0..characters.size { characters[whole].parts.any(part => part == id) }
+  any whole in 0..characters.size { characters[whole].parts.any(part => part.id == id) }
 }
 
 // How many times `part` appears in the fully expanded tree of `whole`, counting its root.
@@ -61,13 +67,13 @@ pub spec fn occurrences(characters: [Character], whole: Int, part: Int) -> Int {
 
 // The total over some immediate parts of `whole`. In a Dictionary they all come before it, so that
 // test only shows that the recursion ends.
-spec fn occurrences_among(characters: [Character], inners: [Id], whole: Int, part: Int) -> Int {
+spec fn occurrences_among(characters: [Character], inners: [Part], whole: Int, part: Int) -> Int {
   claim result >= 0
   decreases (max(whole, 0), 0, inners.size)
 
   last = inners.last() else return 0
   rest = occurrences_among(characters, inners[..inners.size - 1], whole, part)
-  if last < whole { rest + occurrences(characters, last, part) } else { rest }
+  if last.id < whole { rest + occurrences(characters, last.id, part) } else { rest }
 }
 
 pub spec fn is_within_marked(characters: [Character], is_marked: [Bool], part: Int) -> Bool {
@@ -91,7 +97,7 @@ fn count_uses(characters: [Character]) -> List<Size> {
 
   var counts = List<Size>.filled(characters.size, 0)
   for character in characters {
-    for part in Set.of(character.parts) { counts[part] += 1 }
+    for part in Set.of(character.part_ids()) { counts[part] += 1 }
   }
 
   counts
@@ -105,7 +111,7 @@ fn measure(characters: [Character]) -> List<Int> {
   var complexities = List<Int>()
   for character in characters {
     var total = 1
-    for part in character.parts { total = total.saturating_add(complexities[part]) }
+    for part in character.parts { total = total.saturating_add(complexities[part.id]) }
     complexities.push(total)
   }
 
@@ -134,7 +140,7 @@ pub fn Dictionary.containing(self, part: Id, times: Size) -> List<Bool> {
       invariant count
         == min(times, own + occurrences_among(@characters, character.parts[..at], id, part))
 
-      count = min(count + counts[inner], times)
+      count = min(count + counts[inner.id], times)
     }
 
     counts.push(count)
@@ -164,23 +170,24 @@ pub fn Dictionary.contained_in(self, is_marked: [Bool]) -> List<Bool> {
     // Whatever has been passed has handed its mark down. It can't be marked later, since the
     // characters that remain come before it, and so can't have it as a part.
     invariant every whole in id..@characters.size {
-      if is_inside[whole] { @characters[whole].parts.all(part => is_inside[part]) }
+      if is_inside[whole] { @characters[whole].parts.all(part => is_inside[part.id]) }
     }
 
     if is_inside[id] {
       prove every part in @characters[id].parts {
-        is_within_marked(@characters, is_marked, part)
+        is_within_marked(@characters, is_marked, part.id)
       } by {
-        parts_are_within(@characters, is_marked, id, part)
+        parts_are_within(@characters, is_marked, id, part.id)
       }
 
       spec before = is_inside
       for at, part in @characters[id].parts {
         invariant every other in 0..before.size {
-          is_inside[other] == (before[other] or @characters[id].parts[..at].has(other))
+          is_inside[other]
+            == (before[other] or @characters[id].parts[..at].any(done => done.id == other))
         }
 
-        is_inside[part] = true
+        is_inside[part.id] = true
       }
     }
   }

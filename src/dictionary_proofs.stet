@@ -6,20 +6,20 @@ proof fn occurs_through_parts(characters: [Character], whole: Int, part: Int) {
   require are_parts_first(characters), 0 <= whole < characters.size
   claim (occurrences(characters, whole, part) > 0)
     == (whole == part
-      or any inner in characters[whole].parts { occurrences(characters, inner, part) > 0 })
+      or any inner in characters[whole].parts { occurrences(characters, inner.id, part) > 0 })
 }
 
 proof fn parts_of_parts_occur(characters: [Character], whole: Int, middle: Int, part: Size) {
   require are_parts_first(characters), 0 <= whole < characters.size, 0 <= middle < characters.size
-  require characters[middle].parts.has(part)
+  require characters[middle].parts.any(inner => inner.id == part)
   claim if occurrences(characters, whole, middle) > 0 { occurrences(characters, whole, part) > 0 }
   decreases whole
 
   occurs_through_parts(characters, whole, middle)
   prove every inner in characters[whole].parts {
-    if occurrences(characters, inner, middle) > 0 { occurrences(characters, inner, part) > 0 }
+    if occurrences(characters, inner.id, middle) > 0 { occurrences(characters, inner.id, part) > 0 }
   } by {
-    parts_of_parts_occur(characters, inner, middle, part)
+    parts_of_parts_occur(characters, inner.id, middle, part)
   }
 }
 
@@ -27,7 +27,8 @@ proof fn parts_are_within(characters: [Character], is_marked: [Bool], middle: In
   require are_parts_first(characters),
     is_marked.size == characters.size,
     0 <= middle < characters.size
-  require characters[middle].parts.has(part), is_within_marked(characters, is_marked, middle)
+  require characters[middle].parts.any(inner => inner.id == part),
+    is_within_marked(characters, is_marked, middle)
   claim is_within_marked(characters, is_marked, part)
 
   prove every whole in 0..characters.size {
@@ -42,15 +43,15 @@ proof fn marks_reach_down(characters: [Character], marks: [Bool], whole: Int, pa
   require are_parts_first(characters), marks.size == characters.size
   require 0 <= whole < characters.size, 0 <= part < characters.size
   require every id in 0..characters.size {
-    if marks[id] { characters[id].parts.all(inner => marks[inner]) }
+    if marks[id] { characters[id].parts.all(inner => marks[inner.id]) }
   }
 
   claim if marks[whole] and occurrences(characters, whole, part) > 0 { marks[part] }
   decreases whole
 
   prove every inner in characters[whole].parts {
-    if marks[inner] and occurrences(characters, inner, part) > 0 { marks[part] }
+    if marks[inner.id] and occurrences(characters, inner.id, part) > 0 { marks[part] }
   } by {
-    marks_reach_down(characters, marks, inner, part)
+    marks_reach_down(characters, marks, inner.id, part)
   }
 }

@@ -1,14 +1,22 @@
 // Reads a file of characters, which has a line for each:
 //
-//     杏 | xìng | apricot | 木 口
+//     杏 | xìng | apricot | ⿱木口
 //
 // Each line is judged by itself, so a broken one can't spoil another.
 import unicode
 import ./meanings
 import ./problems { Fault, Problem }
+import ./signs { Field, WrittenPart }
 
 // A glyph is one character as a person sees it, which may be several code points.
-pub data Entry { line: Size, glyph: Text, reading: Text, meaning: Text, parts: List<Text> }
+pub data Entry {
+  line: Size,
+  glyph: Text,
+  reading: Text,
+  meaning: Text,
+  parts: List<WrittenPart>,
+  has_misfit_signs: Bool = false,
+}
 
 // The entries are in the file's order.
 pub data Parsed { entries: List<Entry>, problems: List<Problem> }
@@ -38,6 +46,11 @@ pub fn parse(file: [u8]) -> Parsed {
       and is_deserved(result.entries, problem, read_line(problem.line, lines[problem.line - 1]))
   }
 
+  // An entry whose signs don't fit is kept, and reported too.
+  claim every entry in result.entries {
+    if entry.has_misfit_signs { result.problems.any(problem => says_misfit(problem, entry)) }
+  }
+
   // One line by itself can't show that a part is unknown.
   claim every problem in result.problems { problem.fault is not :unknown_part(_, _, _) }
 
@@ -63,6 +76,10 @@ pub fn parse(file: [u8]) -> Parsed {
         parsed.problems.push(Problem { line, fault: :duplicate(entry.glyph, first_line) })
       } else {
         first_lines[entry.glyph] = line
+        if entry.has_misfit_signs {
+          parsed.problems.push(Problem { line, fault: :misfit_signs(entry.glyph) })
+        }
+
         parsed.entries.push(entry)
       }
     }
@@ -85,11 +102,18 @@ spec fn is_deserved(kept: [Entry], problem: Problem, content: Content) -> Bool {
   match content {
     :ignored => false
     :broken(fault) => problem.fault == fault
-    :readable(entry) => problem.fault is :duplicate(glyph, first_line)
-      and glyph == entry.glyph
-      and first_line < problem.line
-      and kept.any(first => first.glyph == glyph and first.line == first_line)
+    :readable(entry) => if problem.fault is :duplicate(glyph, first_line) {
+      glyph == entry.glyph
+        and first_line < problem.line
+        and kept.any(first => first.glyph == glyph and first.line == first_line)
+    } else {
+      says_misfit(problem, entry) and entry.has_misfit_signs and kept.has(entry)
+    }
   }
+}
+
+spec fn says_misfit(problem: Problem, entry: Entry) -> Bool {
+  problem.line == entry.line and problem.fault is :misfit_signs(glyph) and glyph == entry.glyph
 }
 
 fn unmarked(file: [u8]) -> [u8] { file.strip_prefix(byte_order_mark) else file }
@@ -150,12 +174,13 @@ fn parse_entry(line: Size, bytes: [u8]) -> Entry {
 
   // A Chinese keyboard layout types the wide bar.
   fields = text.replace("｜", "|").split('|').map(field => unicode.words(field).join(" "))
-  [character, reading, meaning, parts] = fields else fail Fault.field_count(fields.size)
+  [character, reading, meaning, pieces] = fields else fail Fault.field_count(fields.size)
   characters = glyphs(character)
   [glyph] = characters else fail Fault.not_one_character
   if meanings.senses(meaning).is_empty() { fail Fault.no_meaning }
 
-  Entry { line, glyph, reading, meaning, parts: glyphs(parts) }
+  Field { parts, has_misfit_signs } = signs.read_field(glyphs(pieces))
+  Entry { line, glyph, reading, meaning, parts, has_misfit_signs }
 }
 
 // Spaces between the glyphs are optional.

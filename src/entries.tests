@@ -1,4 +1,10 @@
+import ./places { anywhere }
+
 const tree = "木 | mù | tree |"
+
+fn plain(parts: [Str]) -> List<WrittenPart> {
+  parts.map(glyph => WrittenPart { glyph, placement: anywhere })
+}
 
 fn messages(file: [u8]) -> List<Text> { parse(file).problems.map(problem => problem.message()) }
 
@@ -11,7 +17,7 @@ test "a line has a character, a reading, a meaning and parts" {
       glyph: "杏",
       reading: "xìng",
       meaning: "apricot; almond",
-      parts: ["木", "口"],
+      parts: plain(["木", "口"]),
     },
   ]
 }
@@ -23,13 +29,45 @@ test "spacing, wide bars, CR LF and a byte-order mark make no difference" {
     " 林\t| lín | small \t woods | 木 木 \n\u{3000}",
   )
   expect parse(line).problems.is_empty()
-  expect parse(line).entries
-    == [Entry { line: 1, glyph: "林", reading: "lín", meaning: "small woods", parts: ["木", "木"] }]
+  expect parse(line).entries == [
+    Entry {
+      line: 1,
+      glyph: "林",
+      reading: "lín",
+      meaning: "small woods",
+      parts: plain(["木", "木"]),
+    },
+  ]
 }
 
 test "the reading may be blank, and a glyph may be rare or have a variation selector" {
-  expect parse("𠂇 | | hand | 葛\u{e0100}一").entries
-    == [Entry { line: 1, glyph: "𠂇", reading: "", meaning: "hand", parts: ["葛\u{e0100}", "一"] }]
+  expect parse("𠂇 | | hand | 葛\u{e0100}一").entries == [
+    Entry {
+      line: 1,
+      glyph: "𠂇",
+      reading: "",
+      meaning: "hand",
+      parts: plain(["葛\u{e0100}", "一"]),
+    },
+  ]
+}
+
+test "signs may be spaced in any way, and aren't parts" {
+  field = each("⿱口⿰口口", "⿱ 口 ⿰ 口 口", "⿱口\u{3000}⿰\t口口")
+  parsed = parse("品 | pǐn | goods | {field}")
+  expect parsed.problems.is_empty()
+  expect parsed.entries[0].parts.map(part => (part.glyph[..], part.placement.known_places()))
+    == [("口", [:top]), ("口", [:left, :bottom]), ("口", [:right, :bottom])]
+}
+
+test "signs that don't fit are reported and their parts kept, unless the line is skipped" {
+  file = "{tree}\n杏 | xìng | apricot | ⿱木口口\n木 | mù | wood | ⿱\n林 | lín | | ⿱"
+  expect messages(file) == [
+    "line 2: 杏 has signs that don't fit its parts, so their places are unknown",
+    "line 3: skipped, as 木 is already on line 1",
+    "line 4: skipped, as it has no meaning",
+  ]
+  expect parse(file).entries[1].parts == plain(["木", "口", "口"])
 }
 
 test "a broken line is reported, and its neighbors are kept" {

@@ -3,18 +3,21 @@
 part linking_proofs
 
 import graph { Graph }
-import ./dictionary { Character, Dictionary, Id }
+import ./dictionary { Character, Dictionary, Id, Part }
 import ./entries { Entry, Parsed }
 import ./look_alikes { LookAlikes, first_look_alike }
 import ./problems { Problem }
+import ./signs { WrittenPart }
 
 // The problems are in the order of their lines.
 pub data Loaded { dictionary: Dictionary, problems: List<Problem> }
 
-// Whether the ids are those of the characters that have these glyphs, in the same order.
-spec fn are_ids_of(characters: [Character], ids: [Id], glyphs: [Text]) -> Bool {
-  ids.size == glyphs.size and every at in 0..ids.size {
-    ids[at] < characters.size and characters[ids[at]].glyph == glyphs[at]
+// Whether the parts are the characters that were written, in the same order and the same places.
+spec fn are_as_written(characters: [Character], parts: [Part], written: [WrittenPart]) -> Bool {
+  parts.size == written.size and every at in 0..parts.size {
+    parts[at].id < characters.size
+      and characters[parts[at].id].glyph == written[at].glyph
+      and parts[at].placement == written[at].placement
   }
 }
 
@@ -26,9 +29,9 @@ spec fn has_text_of(character: Character, entry: Entry) -> Bool {
 }
 
 // Whether a character has this entry's text, and these parts.
-spec fn is_loaded(characters: [Character], entry: Entry, parts: [Text]) -> Bool {
+spec fn is_loaded(characters: [Character], entry: Entry, parts: [WrittenPart]) -> Bool {
   any character in characters {
-    has_text_of(character, entry) and are_ids_of(characters, character.parts, parts)
+    has_text_of(character, entry) and are_as_written(characters, character.parts, parts)
   }
 }
 
@@ -52,7 +55,7 @@ spec fn says_unknown(problem: Problem, entry: Entry, part: Text) -> Bool {
 
 spec fn is_about(problem: Problem, entry: Entry) -> Bool {
   any part in entry.parts {
-    says_circular(problem, entry, part) or says_unknown(problem, entry, part)
+    says_circular(problem, entry, part.glyph) or says_unknown(problem, entry, part.glyph)
   }
 }
 
@@ -65,8 +68,8 @@ spec fn is_called_unknown(entry: Entry, part: Text, found: [Problem]) -> Bool {
 }
 
 // The parts that were written, apart from those that are reported as circular.
-spec fn uncut_parts(entry: Entry, found: [Problem]) -> [Text] {
-  entry.parts.filter(part => not is_cut(entry, part, found))
+spec fn uncut_parts(entry: Entry, found: [Problem]) -> [WrittenPart] {
+  entry.parts.filter(part => not is_cut(entry, part.glyph, found))
 }
 
 // Reads the user's file, and takes any character that it lacks from `starter`, which has to be
@@ -93,12 +96,12 @@ pub fn load(file: [u8], starter: [u8]) -> Loaded {
     }
   }
 
-  // Each skipped line and each unknown part is reported, and nothing else is but circles.
+  // Each line's own problem and each unknown part is reported, and nothing else is but circles.
   claim every problem in mine.problems { result.problems.has(problem) }
   claim every entry in mine.entries {
     every part in entry.parts {
-      is_called_unknown(entry, part, result.problems)
-        == (not has_entry(mine.entries, part) and not has_entry(theirs, part))
+      is_called_unknown(entry, part.glyph, result.problems)
+        == (not has_entry(mine.entries, part.glyph) and not has_entry(theirs, part.glyph))
     }
   }
 
@@ -113,7 +116,7 @@ pub fn load(file: [u8], starter: [u8]) -> Loaded {
     }
   }
 
-  Parsed { entries: own, problems: skipped } = entries.parse(file)
+  Parsed { entries: own, problems: line_problems } = entries.parse(file)
   listed = overlay(own, entries.parse(starter).entries)
   var characters = resolve(listed)
   spec resolved = characters
@@ -127,13 +130,14 @@ pub fn load(file: [u8], starter: [u8]) -> Loaded {
     has_unknown_part or problem.fault is not :unknown_part(_, _, _)
   }
 
-  found.append(skipped)
+  found.append(line_problems)
   found.sort_by_int(problem => problem.line)
 
   prove every entry in own {
     every part in entry.parts {
-      is_cut(entry, part, found) == is_cut(entry, part, faults)
-        and is_called_unknown(entry, part, found) == is_called_unknown(entry, part, faults)
+      is_cut(entry, part.glyph, found) == is_cut(entry, part.glyph, faults)
+        and is_called_unknown(entry, part.glyph, found)
+          == is_called_unknown(entry, part.glyph, faults)
     }
   }
 
@@ -143,13 +147,14 @@ pub fn load(file: [u8], starter: [u8]) -> Loaded {
 
   prove every id, entry in own {
     every at, part in entry.parts {
-      (resolved[resolved[id].parts[at]].status is :undefined) == not has_entry(listed, part)
+      (resolved[resolved[id].parts[at].id].status is :undefined)
+        == not has_entry(listed, part.glyph)
     }
   }
 
   prove every id, entry in own {
     has_text_of(characters[id], entry)
-      and are_ids_of(characters, characters[id].parts, uncut_parts(entry, found))
+      and are_as_written(characters, characters[id].parts, uncut_parts(entry, found))
   }
 
   sorted = parts_first(characters)
@@ -190,7 +195,8 @@ fn overlay(own: [Entry], starter: [Entry]) -> List<Entry> {
 fn cut_circles(edit characters: List<Character>, own: [Entry], alike: LookAlikes) -> List<Problem> {
   proved require own.size <= characters.size, characters.all_distinct(character => character.glyph)
   proved require every id, entry in own {
-    has_text_of(characters[id], entry) and are_ids_of(characters, characters[id].parts, entry.parts)
+    has_text_of(characters[id], entry)
+      and are_as_written(characters, characters[id].parts, entry.parts)
   }
 
   spec before = old characters
@@ -201,12 +207,13 @@ fn cut_circles(edit characters: List<Character>, own: [Entry], alike: LookAlikes
 
   claim every problem in result { names_look_alike(problem, alike) }
   claim every id, entry in own {
-    are_ids_of(characters, characters[id].parts, uncut_parts(entry, result))
+    are_as_written(characters, characters[id].parts, uncut_parts(entry, result))
   }
 
   claim every id, entry in own {
     every at, part in entry.parts {
-      is_called_unknown(entry, part, result) == (before[before[id].parts[at]].status is :undefined)
+      is_called_unknown(entry, part.glyph, result)
+        == (before[before[id].parts[at].id].status is :undefined)
     }
   }
 
@@ -219,13 +226,13 @@ fn cut_circles(edit characters: List<Character>, own: [Entry], alike: LookAlikes
     }
 
     invariant every id in 0..position {
-      are_ids_of(before, characters[id].parts, uncut_parts(own[id], found))
+      are_as_written(before, characters[id].parts, uncut_parts(own[id], found))
     }
 
     invariant every id in 0..position {
       every at, part in own[id].parts {
-        is_called_unknown(own[id], part, found)
-          == (before[before[id].parts[at]].status is :undefined)
+        is_called_unknown(own[id], part.glyph, found)
+          == (before[before[id].parts[at].id].status is :undefined)
       }
     }
 
@@ -256,29 +263,30 @@ fn check_parts(
   alike: LookAlikes,
   whole: Id,
   entry: Entry,
-) -> (List<Id>, List<Problem>) {
+) -> (List<Part>, List<Problem>) {
   proved require whole < characters.size, characters.all_distinct(character => character.glyph)
-  proved require are_ids_of(characters, characters[whole].parts, entry.parts)
-  claim are_ids_of(characters, result.0, uncut_parts(entry, result.1))
+  proved require are_as_written(characters, characters[whole].parts, entry.parts)
+  claim are_as_written(characters, result.0, uncut_parts(entry, result.1))
   claim every problem in result.1 {
     is_about(problem, entry) and names_look_alike(problem, alike)
   }
 
   claim every at, part in entry.parts {
-    is_called_unknown(entry, part, result.1)
-      == (characters[characters[whole].parts[at]].status is :undefined)
+    is_called_unknown(entry, part.glyph, result.1)
+      == (characters[characters[whole].parts[at].id].status is :undefined)
   }
 
   parts = characters[whole].parts
   var found = List<Problem>()
-  distinct = Set.of(parts)
+  ids = characters[whole].part_ids()
+  distinct = Set.of(ids)
   for part in distinct {
-    invariant every id in parts {
+    invariant every id in ids {
       is_called_unknown(entry, characters[id].glyph, found)
         == (not _rest.has(id) and characters[id].status is :undefined)
     }
 
-    invariant every id in parts {
+    invariant every id in ids {
       is_cut(entry, characters[id].glyph, found)
         == (not _rest.has(id)
           and characters[id].status is not :undefined
@@ -298,11 +306,14 @@ fn check_parts(
     characters,
     parts,
     entry.parts,
-    part => characters.get(part)?.status == :undefined or circles.get(part) != circles.get(whole),
-    part => not is_cut(entry, part, found),
+    part => characters.get(part.id)?.status == :undefined
+      or circles.get(part.id) != circles.get(whole),
+    part => not is_cut(entry, part.glyph, found),
   )
   (
-    parts.filter(part => characters[part].status is :undefined or circles[part] != circles[whole]),
+    parts.filter(
+      part => characters[part.id].status is :undefined or circles[part.id] != circles[whole]
+    ),
     found,
   )
 }
@@ -315,7 +326,7 @@ fn resolve(listed: [Entry]) -> List<Character> {
 
   claim result.size >= listed.size
   claim every id, entry in listed {
-    has_text_of(result[id], entry) and are_ids_of(result, result[id].parts, entry.parts)
+    has_text_of(result[id], entry) and are_as_written(result, result[id].parts, entry.parts)
   }
 
   claim every id in listed.size..result.size {
@@ -336,11 +347,12 @@ fn resolve(listed: [Entry]) -> List<Character> {
     invariant is_resolved_before(characters, listed, whole)
     invariant indexes(positions, characters)
 
-    var parts = List<Id>()
-    for at, glyph in entry.parts {
+    var parts = List<Part>()
+    for at, written in entry.parts {
       invariant is_resolved_before(characters, listed, whole)
-      invariant are_ids_of(characters, parts, entry.parts[..at])
+      invariant are_as_written(characters, parts, entry.parts[..at])
 
+      WrittenPart { glyph, placement } = written
       position = positions.get_or_insert(glyph, characters.size)
       if position == characters.size {
         characters.push(Character {
@@ -353,7 +365,7 @@ fn resolve(listed: [Entry]) -> List<Character> {
         })
       }
 
-      parts.push(position)
+      parts.push(Part { id: position, placement })
     }
 
     characters[whole].parts = parts
@@ -364,7 +376,7 @@ fn resolve(listed: [Entry]) -> List<Character> {
 
 fn graph_of(characters: [Character]) -> Graph {
   Graph.of(characters, (edit edges, character) => {
-    for part in character.parts { edges.add(part) }
+    for part in character.parts { edges.add(part.id) }
   })
 }
 
@@ -394,7 +406,7 @@ fn parts_first(characters: [Character]) -> List<Character> {
   proof inverts_both_ways(order, ids)
   renumbered = order.map(position => Character {
     ..characters[position],
-    parts: characters[position].parts.map(part => ids[part]),
+    parts: characters[position].parts.map(part => Part { ..part, id: ids[part.id] }),
   })
 
   renumbered

@@ -1,4 +1,5 @@
 import unicode
+import ./places
 import ./problems { Fault }
 import ./samples { Glyph, Line, file_of, glyphs_of, id_of, orchard }
 
@@ -6,7 +7,7 @@ fn Loaded.character(self, glyph: Str) -> Character {
   @dictionary.characters[id_of(@dictionary, glyph)]
 }
 
-fn Loaded.parts(self, glyph: Str) -> Text { glyphs_of(@dictionary, @character(glyph).parts) }
+fn Loaded.parts(self, glyph: Str) -> Text { glyphs_of(@dictionary, @character(glyph).part_ids()) }
 
 fn Loaded.messages(self) -> List<Text> { @problems.map(problem => problem.message()) }
 
@@ -33,10 +34,25 @@ test "a circular entry loses only the parts that lead back to it" {
   expect loaded.parts("甲") == "口" and loaded.parts("乙") == "" and loaded.parts("丙") == "甲"
 }
 
+test "cutting a circular part leaves the others' places as they were" {
+  loaded = load("呆 | dāi | dull | ⿳口呆木\n困 | kùn | sleepy | 困 木", orchard)
+  expect loaded.parts("呆") == "口木"
+  expect loaded.character("呆").parts.map(part => part.placement.known_places())
+    == [[:top], [:bottom]]
+  expect loaded.character("困").parts.map(part => part.placement) == [places.anywhere]
+}
+
+test "a sign or a question mark is never a part, even if it has a line" {
+  loaded =
+    load("⿸ | | sign |\n？ | | mark |\n右 | yòu | right | ⿸？口\n左 | zuǒ | left | ⿸?", orchard)
+  expect loaded.problems == [Problem { line: 4, fault: :misfit_signs("左") }]
+  expect loaded.parts("右") == "口" and loaded.parts("左") == ""
+}
+
 test "the user's entry replaces the starter's, even inside other characters" {
   loaded = load("士 | shì | knight | 十 一\n十 | shí | ten |\n一 | yī | one |", orchard)
   expect loaded.problems.is_empty() and loaded.dictionary.size() == 12
-  expect loaded.dictionary.characters[loaded.character("吉").parts[0]].meaning == "knight"
+  expect loaded.dictionary.characters[loaded.character("吉").parts[0].id].meaning == "knight"
 }
 
 test "a circle through the starter set is cut at the user's line" {
@@ -170,7 +186,7 @@ fn expect_as_modeled(file: [Written], starter: [Line], line_end: Str) {
   for glyph in Glyph.all {
     fields = model_character(file, starter, lines, glyph) else continue
     found = loaded.character(glyph.name)
-    parts = found.parts.map(part => characters[part].glyph).join(" ")
+    parts = found.parts.map(part => characters[part.id].glyph).join(" ")
     expect [found.reading, found.meaning, parts] == fields
     expect (found.status is :undefined) == lines.all(line => line.glyph != glyph)
     expect (found.status is :circular)

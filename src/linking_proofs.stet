@@ -14,7 +14,7 @@ spec fn is_resolved_before(characters: [Character], listed: [Entry], count: Int)
       or characters.all_distinct(character => character.glyph))
     and (every id, entry in listed { has_text_of(characters[id], entry) })
     and (every id in 0..count {
-      are_ids_of(characters, characters[id].parts, listed[id].parts)
+      are_as_written(characters, characters[id].parts, listed[id].parts)
     })
     and every id in listed.size..characters.size {
       characters[id].status is :undefined and characters[id].parts.is_empty()
@@ -22,7 +22,7 @@ spec fn is_resolved_before(characters: [Character], listed: [Entry], count: Int)
 }
 
 // `before` and `after` are the same character, and have the same glyphs as parts in their own
-// lists.
+// lists, in the same places.
 spec fn is_renumbered(
   old_list: [Character],
   before: Character,
@@ -35,9 +35,10 @@ spec fn is_renumbered(
     and after.status == before.status
     and after.parts.size == before.parts.size
     and every at in 0..before.parts.size {
-      before.parts[at] < old_list.size
-        and after.parts[at] < new_list.size
-        and new_list[after.parts[at]].glyph == old_list[before.parts[at]].glyph
+      before.parts[at].id < old_list.size
+        and after.parts[at].id < new_list.size
+        and new_list[after.parts[at].id].glyph == old_list[before.parts[at].id].glyph
+        and after.parts[at].placement == before.parts[at].placement
     }
 }
 
@@ -74,30 +75,34 @@ spec fn names_look_alike(problem: Problem, alike: LookAlikes) -> Bool {
 
 // The parts that an entry keeps depend only on what's reported of that entry.
 proof fn same_cuts(entry: Entry, found: [Problem], others: [Problem]) {
-  require every part in entry.parts { is_cut(entry, part, found) == is_cut(entry, part, others) }
+  require every part in entry.parts {
+    is_cut(entry, part.glyph, found) == is_cut(entry, part.glyph, others)
+  }
+
   claim uncut_parts(entry, found) == uncut_parts(entry, others)
 
   filter_same(
     entry.parts,
-    part => not is_cut(entry, part, found),
-    part => not is_cut(entry, part, others),
+    part => not is_cut(entry, part.glyph, found),
+    part => not is_cut(entry, part.glyph, others),
   )
 }
 
 proof fn filters_agree(
   characters: [Character],
-  ids: [Id],
-  glyphs: [Text],
-  keeps_id: fn(Id) -> Bool,
-  keeps_glyph: fn(Text) -> Bool,
+  parts: [Part],
+  written: [WrittenPart],
+  keeps_part: fn(Part) -> Bool,
+  keeps_written: fn(WrittenPart) -> Bool,
 ) {
-  require are_ids_of(characters, ids, glyphs)
-  require every at in 0..ids.size { keeps_id(ids[at]) == keeps_glyph(glyphs[at]) }
-  claim are_ids_of(characters, ids.filter(keeps_id), glyphs.filter(keeps_glyph))
-  decreases ids.size
+  require are_as_written(characters, parts, written)
+  require every at in 0..parts.size { keeps_part(parts[at]) == keeps_written(written[at]) }
+  claim are_as_written(characters, parts.filter(keeps_part), written.filter(keeps_written))
+  decreases parts.size
 
-  if ids.size > 0 {
-    filters_agree(characters, ids[..ids.size - 1], glyphs[..ids.size - 1], keeps_id, keeps_glyph)
+  if parts.size > 0 {
+    last = parts.size - 1
+    filters_agree(characters, parts[..last], written[..last], keeps_part, keeps_written)
   }
 }
 
@@ -106,10 +111,10 @@ proof fn stays_loaded(
   after: [Character],
   id: Int,
   entry: Entry,
-  parts: [Text],
+  parts: [WrittenPart],
 ) {
   require 0 <= id < before.size
-  require has_text_of(before[id], entry), are_ids_of(before, before[id].parts, parts)
+  require has_text_of(before[id], entry), are_as_written(before, before[id].parts, parts)
   require any character in after { is_renumbered(before, before[id], after, character) }
   claim is_loaded(after, entry, parts)
 }

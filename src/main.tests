@@ -2,6 +2,7 @@
 import sockets { FakeSignals }
 import system { FakeDisk, FakeEnv, FakeLog, FakeStdin, FakeStdout }
 import unix { FakeTerminal }
+import ./samples
 
 with Env = FakeEnv.new(),
   Fs, Disk = FakeDisk.new(),
@@ -104,4 +105,16 @@ test "--check gives no code points if no look-alike has an entry" {
 test "--check names the look-alike when that's the rare one" {
   expect checked("\u{2f4a} | mù | tree |\n林 | lín | woods | 木 木", ["--no-starter"])
     == (1, "line 2: 林 has the part 木 (U+6728), which has no entry; it isn't \u{2f4a} (U+2F4A)\n")
+}
+
+test "--check has nothing to say of signs that fit, or of a question mark" {
+  expect checked(samples.published, []) == (0, "")
+}
+
+test "--check reports signs that don't fit, and a circular piece" {
+  report = """
+    line 3: 杏 has signs that don't fit its parts, so their places are unknown
+    line 4: 呆 is circular, so its part 呆 is left out
+    """
+  expect checked(samples.missigned, ["--no-starter"]) == (1, "{report}\n")
 }

@@ -10,6 +10,7 @@ pub type Fault =
   | invisible_character
   | no_meaning
   | duplicate(glyph: Text, first_line: Size)
+  | misfit_signs(glyph: Text)
   | unknown_part(glyph: Text, part: Text, look_alike: Text?)
   | circular(glyph: Text, part: Text)
 
@@ -24,6 +25,8 @@ fn Fault.message(self) -> Text {
     :invisible_character => "skipped, as its character or its parts have something invisible"
     :no_meaning => "skipped, as it has no meaning"
     :duplicate(glyph, first_line) => "skipped, as {glyph} is already on line {first_line}"
+    :misfit_signs(glyph) =>
+      "{glyph} has signs that don't fit its parts, so their places are unknown"
     :unknown_part(glyph, part, none) => "{glyph} has the part {part}, which has no entry"
     :unknown_part(glyph, part, some(look_alike)) => "{glyph} has the part {with_codes(part)}, which has no entry; it isn't {with_codes(look_alike)}"
     :circular(glyph, part) => "{glyph} is circular, so its part {part} is left out"

@@ -14,6 +14,15 @@ pub const orchard = """
   山 | shān | mountain |
   """
 
+// The first of these needs the starter set.
+pub const published = "梦 | mèng | dream | ⿱林夕\n右 | yòu | right | ⿸ ？ 口"
+pub const missigned = """
+  木 | mù | tree |
+  口 | kǒu | mouth |
+  杏 | xìng | apricot | ⿱木口口
+  呆 | dāi | dull | ⿳口呆木
+  """
+
 pub fn id_of(known: Dictionary, glyph: Str) -> Id {
   known.characters.find_where(character => character.glyph == glyph) else panic("no {glyph}")
 }

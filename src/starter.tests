@@ -11,7 +11,7 @@ test "every starter character has a reading, and no two parts have the same name
   characters = linking.load("", file).dictionary.characters
   expect characters.size > 150 and characters.all(character => not character.reading.is_empty())
 
-  parts = Set.of(characters.flat_map(character => character.parts))
+  parts = Set.of(characters.flat_map(character => character.part_ids()))
   expect Set.of(parts.map(part => characters[part].name())).size == parts.size
 }
 
@@ -63,7 +63,7 @@ test "every squeezed form has its full form as its only part" {
   var squeezed = ""
   for form in characters.sorted_by(each => each.position) {
     (name, some("left" | "right" | "top" | "below")) = form.name().cut_text(", ") else continue
-    expect form.parts.map(part => (characters[part].name(), characters[part].reading[..]))
+    expect form.part_ids().map(part => (characters[part].name(), characters[part].reading[..]))
       == [(name, form.reading[..])]
     squeezed.add(form.glyph)
   }
