@@ -1,4 +1,5 @@
 import ./linking
+import ./places { Place, anywhere }
 import ./samples { glyphs_of, id_of }
 import ./screens { Screen, texts_in }
 import ./search { Search }
@@ -119,4 +120,50 @@ test "no character is left without parts by oversight" {
   characters = linking.load("", file).dictionary.characters
   whole = characters.filter(each => each.parts.is_empty()).sorted_by(each => each.position)
   expect whole.map(each => each.glyph).join("") == left_whole
+}
+
+// Each immediate part that has this place, and then the characters that it has it in. Like the
+// sightings, this is written from the shapes.
+table seen_at(place: Place) -> Str {
+  :left    => """
+    木林村树相枯椅桔 亻休体他们仙 又对鸡双 口哭器器叶吗唱吃咖品 力加 禾和秋 哥歌 古胡 饣饭饺饱
+    氵酒汁淡河湖洋 女奶她好妈 甲鸭 虫虾 弓粥 米粉糊 火炒烤 鱼鲜 舌甜 人从 日明时晶 月朋 扌打
+    """
+  :right   => """
+    木林休 本体 寸村对时 对树 目相 古枯 奇椅 口品哭器器加和 十叶汁 马吗妈 昌唱 欠歌 月胡明朋 乞吃 反饭
+    交饺 包饱 吉桔 加咖 酉酒 乃奶 鸟鸡鸭 下虾 弓粥 分粉 胡糊湖 少炒 考烤 羊鲜洋 甘甜 炎淡 人从 也他她
+    门们 子好 日晶 又双 丁打 火秋 山仙 可河
+    """
+  :top     => """
+    木森杏李 口呆品哭哭器器 田果男思 相想 ⺮箱 雨霜 加架 爫采 十古 士吉 千舌 卜占 夕名多 大奇 可哥
+    艹菜茄苦草苗 占点 禾香 分盆 人众 从坐 宀安字家 日昌晶早星 一下天 小尖 八分 火炎
+    """
+  :bottom  => """
+    林森 口杏品品器器古吉舌占名 木呆果架采 子李字 心想思 相箱霜 犬哭 可奇哥 采菜 加茄 灬点 日香昌晶晶
+    古苦 皿盆 从众 土坐 力男 女安 豕家 十早 早草 生星 大天尖 刀分 夕多 田苗 火炎 卜下 一鱼
+    """
+  :outside => "囗困回 门问间闻 丁可"
+  :inside  => "木困 口回问可 日间 耳闻"
+}
+
+test "every immediate part is in the places that it's seen in, and none is unknown" {
+  characters = linking.load("", file).dictionary.characters
+  for place in Place.all {
+    var expected = List<Text>(), found = List<Text>()
+    for sighting in seen_at(place).words() {
+      glyphs = sighting.char_list()
+      for whole in glyphs[1..] { expected.push("{glyphs[0]} in {whole}") }
+    }
+
+    for whole in characters {
+      for part in whole.parts {
+        expect part.placement != anywhere
+        if part.placement.known_places().has(place) {
+          found.push("{characters[part.id].glyph} in {whole.glyph}")
+        }
+      }
+    }
+
+    expect (place, found.sorted()) == (place, expected.sorted())
+  }
 }

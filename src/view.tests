@@ -393,7 +393,8 @@ fn starter_facts() -> Facts {
   for line in starter.file.utf8_lossy().lines() {
     if line.is_blank() or line.starts_with("#") { continue }
     fields = line.split('|').map(field => "{field.trim()}")
-    parts = fields[3].words().map(part => "{part}")
+    parts =
+      fields[3].char_list().filter(char => char is not '⿰'..='⿻' | '？').map(char => "{char}")
     facts[fields[0]] = Fact { reading: fields[1], meaning: fields[2], parts }
   }
 
