@@ -2,6 +2,7 @@ import unicode
 import ./places
 import ./problems { Fault }
 import ./samples { Glyph, Line, file_of, glyphs_of, id_of, orchard }
+import ./ways
 
 fn Loaded.character(self, glyph: Str) -> Character {
   @dictionary.characters[id_of(@dictionary, glyph)]
@@ -68,7 +69,7 @@ test "exactly the faulty lines are reported, and all the rest is kept" (lines: L
     is_circular = line.parts.any(part => samples.leads_to(lines, part, line.glyph))
     has_unknown = line.parts.any(part => lines.all(other => other.glyph != part))
     expect loaded.problems.any(problem => problem.line == index + 1)
-      == (is_repeat or is_circular or has_unknown)
+      == (is_repeat or is_circular or has_unknown or ways.is_misfit(line.parts_field()))
     if is_repeat { continue }
     expect loaded.parts(line.glyph.name)
       == samples.kept_parts(lines, line.glyph).map(part => part.name).join("")
@@ -147,6 +148,7 @@ fn model_faults(file: [Written], lines: [Line], number: Size) -> List<Fault> {
     }
   }
 
+  if ways.is_misfit(line.parts_field()) { faults.push(:misfit_signs(line.glyph.name)) }
   faults
 }
 

@@ -1,5 +1,6 @@
 // Small files for the tests to share, and a slow model of what they mean.
 import ./dictionary { Dictionary, Id }
+import ./ways { Sign, Way }
 
 pub const orchard = """
   森 | sēn | forest | 木 林
@@ -34,7 +35,39 @@ pub fn glyphs_of(known: Dictionary, ids: [Id]) -> Text {
 // With so few glyphs, generated files are full of repeats, circles and unknown parts.
 pub type Glyph = a | b | c | d | e | f
 pub type Parts = List<Glyph> where it.size <= 3
-pub data Line { glyph: Glyph, parts: Parts }
+pub data Line { glyph: Glyph, parts: Parts, signs: Signs = :plain }
+
+// How a line's parts are written. Question marks fill the pieces that a sign has left over.
+pub type Signs =
+  | plain
+  | with_strokes
+  | misfit(Sign)
+  | flat(Sign, first_part_at: u8)
+  | nested(outer: Sign, inner: Sign, inner_at: u8, first_part_at: u8)
+
+fn Sign.piece_count(self) -> Int { @pieces.words().count() }
+
+// Returns the parts among enough question marks to make `count` pieces.
+fn padded(parts: [Text], count: Int, first_part_at: u8) -> List<Text> {
+  spare = max(count - parts.size, 0)
+  before = first_part_at % (spare + 1)
+  List<Text>.filled(before, "？") + parts + List<Text>.filled(spare - before, "？")
+}
+
+pub fn Line.parts_field(self) -> Text {
+  parts = @parts.map(part => "{part.name}")
+  match @signs {
+    :plain => parts.join(" ")
+    :with_strokes => "{parts.join(" ")} ？"
+    :misfit(sign) => "{parts.join(" ")} {sign.glyph}"
+    :flat(sign, at) => "{sign.glyph} {padded(parts, sign.piece_count(), at).join(" ")}"
+    :nested(outer, inner, inner_at, at) => {
+      var pieces = padded(parts, outer.piece_count() + inner.piece_count() - 1, at)
+      pieces.insert(inner_at % outer.piece_count(), inner.glyph)
+      "{outer.glyph}{pieces.join("")}"
+    }
+  }
+}
 
 // No two lines have the same reading or meaning, so one that's taken from the wrong line shows.
 pub fn reading_at(number: Int) -> Text {
@@ -45,7 +78,7 @@ pub fn meaning_at(number: Int) -> Text { "thing {number}; 物 #{number}" }
 
 // The four fields of the line that has this number.
 pub fn Line.fields(self, number: Int) -> List<Text> {
-  ["{@glyph.name}", reading_at(number), meaning_at(number), @parts.map(part => part.name).join(" ")]
+  ["{@glyph.name}", reading_at(number), meaning_at(number), @parts_field()]
 }
 
 pub fn file_of(lines: [Line]) -> Text {
@@ -68,6 +101,16 @@ pub fn leads_to(lines: [Line], from: Glyph, to: Glyph) -> Bool {
 
 pub fn kept_parts(lines: [Line], whole: Glyph) -> List<Glyph> {
   written_parts(lines, whole).filter(part => not leads_to(lines, part, whole))
+}
+
+// The kept parts, each with the way to it as it was written.
+pub fn kept_ways(lines: [Line], whole: Glyph) -> List<(Glyph, Way)> {
+  line = lines.first_where(each => each.glyph == whole) else return []
+  written = ways.ways_in(line.parts_field())
+  kept = kept_parts(lines, whole)
+  List
+    .filled_by(written.size, at => (line.parts[at], written[at]))
+    .filter(((part, _)) => kept.has(part))
 }
 
 // The model writes every character out in full, and counts what it sees.

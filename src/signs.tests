@@ -1,4 +1,5 @@
 import ./places { Pair }
+import ./ways
 
 fn field_of(text: Str) -> Field { read_field(text.char_list().map(char => "{char}")) }
 
@@ -49,61 +50,39 @@ test "signs may be nested thousands deep" {
   expect parts.size == 50_002 and parts[0].placement.known_places() == [:left, :top]
 }
 
-// The model reads from the top down, and keeps the words of every sign on the way to a part.
-table Token | glyph: Str | pieces: Str {
-  across    | "⿰"       | "left right"
-  across_3  | "⿲"       | "left between right"
-  down      | "⿱"       | "top bottom"
-  down_3    | "⿳"       | "top halfway bottom"
-  around    | "⿵"       | "outside inside"
-  over      | "⿻"       | "overlaid overlaid"
-  tree      | "木"       | ""
-  mouth     | "口"       | ""
-  strokes   | "？"       | ""
+type Token = sign(ways.Sign) | tree | mouth | strokes
+
+fn Token.glyph(self) -> Str {
+  match self {
+    :sign(sign) => sign.glyph
+    :tree => "木"
+    :mouth => "口"
+    :strokes => "？"
+  }
 }
 
-// Takes one piece from the front of `rest`, and returns none if that runs out.
-fn model_ways(edit rest: List<Token>, way: [Text]) -> List<List<Text>>? {
-  token = try rest.first()
-  rest.remove(0)
-  var ways = List<List<Text>>()
-  if token is :tree | :mouth { ways.push(way) }
-  for word in token.pieces.words() { ways.append(try model_ways(edit rest, way + ["{word}"])) }
-  ways
+table side_for(word: Str) -> places.Side {
+  "left" or "top" or "outside"    => :first
+  "between" or "halfway"          => :middle
+  "right" or "bottom" or "inside" => :second
+  "unknown"                       => :unknown
+  else                            => :undecided
 }
 
-table words_of(pair: Pair) -> [Str; 3] {
-  :horizontal => ["left", "between", "right"]
-  :vertical   => ["top", "halfway", "bottom"]
-  :enclosure  => ["outside", "", "inside"]
-}
-
-fn expect_as_modeled(tokens: [Token]) {
-  field = read_field(tokens.map(token => "{token.glyph}"))
-  expect field.parts.map(part => part.glyph)
-    == tokens.filter(token => token is :tree | :mouth).map(token => "{token.glyph}")
-
-  var rest = copy tokens
-  if model_ways(edit rest, []) is some(ways) and rest.is_empty() {
-    expect not field.has_misfit_signs
-    for at, way in ways {
-      for pair in Pair.all {
-        decided = way.filter_map(word => words_of(pair).find_where(each => each == word)).first()
-        sides: [places.Side; 4] = [:first, :middle, :second, :undecided]
-        expect field.parts[at].placement.side(pair) == sides[decided else 3]
-      }
-    }
-  } else {
-    expect field.has_misfit_signs == tokens.any(token => token.pieces != "")
-    expect field.parts.all(part => Pair.all.all(pair => part.placement.side(pair) is :unknown))
+fn expect_as_modeled(text: Str) {
+  field = field_of(text)
+  expect field.parts.map(part => part.glyph) == ways.parts_in(text)
+  expect field.has_misfit_signs == ways.is_misfit(text)
+  for at, way in ways.ways_in(text) {
+    expect Pair.all.map(pair => field.parts[at].placement.side(pair))
+      == ways.pairs.map(pair => side_for(ways.word_for(way, pair) else ""))
   }
 }
 
 // Few random lists fit, so each is also tried with every number of parts after it.
 test "any field is read as the model reads it" (tokens: List<Token>) {
   for end in 0..=min(tokens.size, 12) {
-    for extra in 0..=2 * end {
-      expect_as_modeled(tokens[..end] + List.filled(extra, Token.tree))
-    }
+    start = tokens[..end].map(token => token.glyph()).join("")
+    for extra in 0..=2 * end { expect_as_modeled(start + "木".repeat(extra)) }
   }
 }
