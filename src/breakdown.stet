@@ -1,10 +1,13 @@
 // The tree of how a character breaks down, as a list of rows.
 part breakdown_proofs
 
-import ./dictionary { Dictionary, Id }
+import ./dictionary { Dictionary, Id, Part }
+import ./places { Placement }
 
 pub data Row {
   id: Id,
+  // Where it is in the whole character, and not just in its parent.
+  placement: Placement,
   depth: Size,
   // The position of the row above this one in the tree.
   parent: Size?,
@@ -13,15 +16,20 @@ pub data Row {
   is_repeat: Bool = false,
 }
 
-// The characters in the rows that hang directly from the one at `at`, in order.
-spec fn children(tree: [Row], at: Int) -> [Id] {
+spec fn shown_by(row: Row) -> Part { Part { id: row.id, placement: row.placement } }
+
+// The characters in the rows that hang directly from the one at `at`, in order, and where they are.
+spec fn children(tree: [Row], at: Int) -> [Part] {
   last = tree.last() else return []
-  children(tree[..tree.size - 1], at) + if last.parent == at { [last.id] } else { [] }
+  children(tree[..tree.size - 1], at) + if last.parent == at { [shown_by(last)] } else { [] }
 }
 
-spec fn listed_parts(known: Dictionary, row: Row) -> [Id] {
+spec fn listed_parts(known: Dictionary, row: Row) -> [Part] {
   if not row.is_repeat and row.id < known.characters.size {
-    known.characters[row.id].parts.map(part => part.id)
+    known.characters[row.id].parts.map(part => Part {
+      ..part,
+      placement: row.placement.then(part.placement),
+    })
   } else {
     []
   }
@@ -38,7 +46,10 @@ spec fn is_expanded(id: Id, above: [Row]) -> Bool {
 
 // Each character is expanded once, since a full tree can double with each line of the file.
 pub fn rows(known: Dictionary, root: Id) -> List<Row> {
-  claim result.first() is some(top) and top.id == root and top.depth == 0
+  claim result.first() is some(top)
+    and top.id == root
+    and top.depth == 0
+    and top.placement == Placement {}
   claim every at in 1..result.size { hangs_from(result[at], result[..at]) }
 
   // Each row has exactly its character's parts below it, unless an earlier row has them.
@@ -46,15 +57,19 @@ pub fn rows(known: Dictionary, root: Id) -> List<Row> {
   claim every at, row in result { not row.is_repeat or is_expanded(row.id, result[..at]) }
 
   var done = List<Row>(), expanded = Set<Id>()
-  var waiting: List<Row> = [Row { id: root, depth: 0, parent: none, is_last_child: true }]
+  var waiting: List<Row> = [
+    Row { id: root, placement: Placement {}, depth: 0, parent: none, is_last_child: true },
+  ]
   while waiting.pop() is some(row) {
     invariant if done.is_empty() {
       waiting.size == 1
         and waiting[0].id == root
+        and waiting[0].placement == Placement {}
         and waiting[0].depth == 0
         and waiting[0].parent is none
     } else {
       done[0].id == root
+        and done[0].placement == Placement {}
         and done[0].depth == 0
         and done[0].parent is none
         and every other in waiting { hangs_from(other, done) }
@@ -74,12 +89,13 @@ pub fn rows(known: Dictionary, root: Id) -> List<Row> {
     proof no_children_yet(done, done.size)
     proof no_children_yet(waiting, done.size)
     spec rest = waiting
-    parts = known.characters[row.id].part_ids()
+    parts = known.characters[row.id].parts
     is_repeat = not parts.is_empty() and expanded.has(row.id)
     if not is_repeat {
       expanded.add(row.id)
-      for index, id in reverse parts {
-        invariant waiting_children(waiting, done.size) == parts[index..]
+      for index, part in reverse parts {
+        invariant waiting_children(waiting, done.size)
+          == listed_parts(known, Row { ..row, is_repeat })[index..]
         invariant every at in 0..done.size {
           waiting_children(waiting, at) == waiting_children(rest, at)
         }
@@ -89,7 +105,8 @@ pub fn rows(known: Dictionary, root: Id) -> List<Row> {
         }
 
         waiting.push(Row {
-          id,
+          id: part.id,
+          placement: row.placement.then(part.placement),
           depth: row.depth + 1,
           parent: done.size,
           is_last_child: index == parts.size - 1,

@@ -2,9 +2,10 @@
 part of breakdown
 
 // Like `children`, for a stack of rows, in the order that they'll be popped.
-spec fn waiting_children(stack: [Row], at: Int) -> [Id] {
+spec fn waiting_children(stack: [Row], at: Int) -> [Part] {
   last = stack.last() else return []
-  (if last.parent == at { [last.id] } else { [] }) + waiting_children(stack[..stack.size - 1], at)
+  (if last.parent == at { [shown_by(last)] } else { [] })
+    + waiting_children(stack[..stack.size - 1], at)
 }
 
 proof fn no_children_yet(tree: [Row], at: Int) {

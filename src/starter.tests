@@ -30,10 +30,10 @@ test "饭 is found by 饣 and the 又 inside its 反" {
   expect screen.candidates() == "饭"
   expect texts_in(frame, "Details")[3..9] == [
     " 饭 fàn cooked rice",
-    " ├─ 饣 shí food, left",
-    " │  └─ 食 shí food",
-    " └─ 反 fǎn opposite",
-    "    └─ 又 yòu again",
+    " ├─ 饣 shí food, left (left)",
+    " │  └─ 食 shí food (left)",
+    " └─ 反 fǎn opposite (right)",
+    "    └─ 又 yòu again (right)",
     "",
   ]
 }

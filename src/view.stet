@@ -5,6 +5,7 @@ import extra/tui { Event, Run, Style }
 import ./app { App, is_cursor }
 import ./breakdown
 import ./dictionary { Character, Id }
+import ./places { Place }
 
 // The least room for a part's glyph, its name and the gap after it.
 const tile_width = 16
@@ -208,7 +209,7 @@ fn heading(character: Character) {
 }
 
 // The reading and the name get the room that's left, so that they can't push the marks out of
-// sight.
+// sight. The places get what's left after that, and are shown whole or not at all.
 fn tree_row(state: App, row: breakdown.Row, branches: Str, width: Int) {
   part = state.character(row.id)
   style = if state.search.picks.has(row.id) { picked } else { Style {} }
@@ -221,11 +222,17 @@ fn tree_row(state: App, row: breakdown.Row, branches: Str, width: Int) {
   if row.is_repeat { marks.push(Run { text: " (as above)", style: muted }) }
 
   room = max(width - width_of(start) - width_of(marks), 0)
+  location = Run { text: place_mark(row.placement.known_places()), style: muted }
+  if width_of(words) + width_of([location]) <= room { words.push(location) }
   ui.row(() => {
     ui.styled_text(start, wraps: false, width: :fixed(width_of(start)))
     ui.styled_text(words, wraps: false, width: :at_most(room))
     ui.styled_text(marks, wraps: false)
   })
+}
+
+fn place_mark(named: [Place]) -> Text {
+  if named.is_empty() { "" } else { " ({named.map(place => place.name).join(", ")})" }
 }
 
 fn width_of(runs: [Run]) -> Size { runs.sum(run => unicode.display_width(run.text)) }

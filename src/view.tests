@@ -2,6 +2,7 @@ import extra/tui { Frame }
 import ./samples { Glyph, Line, orchard }
 import ./screens { Screen, green_in, highlighted_in, on_terminal, panel_in, texts_in }
 import ./starter
+import ./ways { Way }
 
 const right = "\x1b[C"
 const up = "\x1b[A"
@@ -83,7 +84,11 @@ test "the tree shows the picked parts in green, at any depth, and no others" {
   _ = screen.pick("木口")
   frame = screen.press("\t{end}{up}")
   expect details_in(frame)[2..].map(row => row.trim_start()) == [
-    "桔 jú tangerine", "├─ 木 mù tree", "└─ 吉 jí lucky", "├─ 士 shì scholar", "└─ 口 kǒu mouth",
+    "桔 jú tangerine",
+    "├─ 木 mù tree (left)",
+    "└─ 吉 jí lucky (right)",
+    "├─ 士 shì scholar (right, top)",
+    "└─ 口 kǒu mouth (right, bottom)",
   ]
   expect green_in(frame, "Details")[..8] == ["", "", "", "", "木 tree", "", "", "口 mouth"]
 }
@@ -110,6 +115,61 @@ test "a row keeps its glyph and its marks, however long its reading and name are
 test "where there's no room for both, a row keeps its glyph and cuts its marks" {
   var screen = Screen("哥 | gē | brother | 可 可\n可 | kě | can | 口 可", (30, 24))
   expect details_in(screen.press("\t{end}")).last() == "└─ 可 (circu…"
+}
+
+// The tree of a character in this file or the starter set.
+fn tree_of(glyph: Str, file: Str = "") -> List<Text> {
+  var screen = Screen(file, (80, 30), starter.file)
+  at = screen.candidates().char_list().find_where(char => "{char}" == glyph)
+    else panic("it's listed")
+  _ = screen.press("")
+  details_in(screen.press("\t{down.repeat(at)}"))[2..]
+}
+
+test "each row gives its known places in the whole character" {
+  expect tree_of("想") == [
+    "想 xiǎng think",
+    "├─ 相 xiāng mutual (top)",
+    "│  ├─ 木 mù tree (left, top)",
+    "│  └─ 目 mù eye (right, top)",
+    "└─ 心 xīn heart (bottom)",
+  ]
+  expect tree_of("湖") == [
+    "湖 hú lake",
+    "├─ 氵 shuǐ water, left (left)",
+    "│  └─ 水 shuǐ water (left)",
+    "└─ 胡 hú reckless (right)",
+    "   ├─ 古 gǔ ancient (right)",
+    "   │  ├─ 十 shí ten (right, top)",
+    "   │  └─ 口 kǒu mouth (right, bottom)",
+    "   └─ 月 yuè moon (right)",
+  ]
+  expect tree_of("右", samples.published) == ["右 yòu right", "└─ 口 kǒu mouth (inside)"]
+}
+
+test "the rows under a plain list have only the places that were decided above it" {
+  file = "杳 | yǎo | dim | 木 日\n淋 | lín | drench | 水 林\n霖 | lín | rain | ⿱雨淋"
+  expect tree_of("杳", file) == ["杳 yǎo dim", "├─ 木 mù tree", "└─ 日 rì sun"]
+  expect tree_of("霖", file).last() == "      └─ 木 mù tree (bottom)"
+}
+
+test "a row's places come ahead of its marks, and are the first thing that it loses" {
+  file = "哥 | gē | brother | ⿱可可\n可 | kě | can, may, able to | ⿹可口"
+  full = "└─ 可 kě can, may, able to (bottom) (circular) (as above)"
+  bare = full.replace(" (bottom)", "")
+  var screen = Screen(file, (each(60..120), 24))
+  frame = screen.press("\t{end}")
+  row = details_in(frame)[5]
+
+  // The pane keeps a column on each side, and one for a scrollbar.
+  room = panel_in(frame, "Details")[0].size - 3
+  if room >= unicode.display_width(full) {
+    expect row == full
+  } else if room >= unicode.display_width(bare) {
+    expect row == bare
+  } else {
+    expect row.ends_with("… (circular) (as above)") and not row.contains("(b")
+  }
 }
 
 test "a tall tree scrolls, and the next one starts at its top" {
@@ -370,13 +430,13 @@ test "the details are always those of the highlighted candidate" (choices: Choic
 }
 
 // The tests below read the screen, as a user would, and compare it with a model of the file.
-data Fact { reading: Text, meaning: Text, parts: List<Text>, is_circular: Bool = false }
+data Fact { reading: Text, meaning: Text, parts: List<(Text, Way)>, is_circular: Bool = false }
 type Facts = Map<Text, Fact>
 
 fn facts_of(lines: [Line]) -> Facts {
   var facts = Facts()
   for index, line in reverse lines {
-    parts = samples.kept_parts(lines, line.glyph).map(part => "{part.name}")
+    parts = samples.kept_ways(lines, line.glyph).map(((part, way)) => ("{part.name}", way))
     facts[line.glyph.name] = Fact {
       reading: samples.reading_at(index + 1),
       meaning: samples.meaning_at(index + 1),
@@ -393,8 +453,8 @@ fn starter_facts() -> Facts {
   for line in starter.file.utf8_lossy().lines() {
     if line.is_blank() or line.starts_with("#") { continue }
     fields = line.split('|').map(field => "{field.trim()}")
-    parts =
-      fields[3].char_list().filter(char => char is not '⿰'..='⿻' | '？').map(char => "{char}")
+    glyphs = ways.parts_in(fields[3])
+    parts = List.filled_by(glyphs.size, at => (glyphs[at], ways.ways_in(fields[3])[at]))
     facts[fields[0]] = Fact { reading: fields[1], meaning: fields[2], parts }
   }
 
@@ -409,18 +469,20 @@ fn padded(glyph: Str) -> Text {
   if glyph.size == 1 { "{glyph} " } else { glyph }
 }
 
-fn model_tree(facts: Facts, glyph: Str, edit seen: Set<Text>) -> List<Text> {
-  fact = facts.get(glyph) else return ["{padded(glyph)} (no entry)"]
+fn model_tree(facts: Facts, glyph: Str, way: [Text], edit seen: Set<Text>) -> List<Text> {
+  known = ways.known_places(way)
+  located = if known.is_empty() { "" } else { " ({known.join(", ")})" }
+  fact = facts.get(glyph) else return ["{padded(glyph)} (no entry){located}"]
   reading = if fact.reading.is_empty() { "" } else { " {fact.reading}" }
   mark = if fact.is_circular { " (circular)" } else { "" }
-  top = "{padded(glyph)}{reading} {name_of(facts, glyph)}{mark}"
+  top = "{padded(glyph)}{reading} {name_of(facts, glyph)}{located}{mark}"
   if seen.has(glyph) and not fact.parts.is_empty() { return ["{top} (as above)"] }
 
   seen.add(glyph)
   var tree: List<Text> = [top]
-  for index, part in fact.parts {
+  for index, (part, step) in fact.parts {
     (first, later) = if index == fact.parts.size - 1 { ("└─ ", "   ") } else { ("├─ ", "│  ") }
-    for at, row in model_tree(facts, part, edit seen) {
+    for at, row in model_tree(facts, part, way + step, edit seen) {
       tree.push("{if at == 0 { first } else { later }}{row}")
     }
   }
@@ -438,7 +500,7 @@ fn expect_details_of_highlighted(frame: Frame, facts: Facts, previous: Str) -> T
 
   var seen = Set<Text>()
   heading: List<Text> = ["{padded(glyph)} {fact.reading}".trim_end(), fact.meaning, "─"]
-  expected = heading + model_tree(facts, glyph, edit seen)
+  expected = heading + model_tree(facts, glyph, [], edit seen)
   drawn = texts_in(frame, "Details")
     .filter(row => not row.is_empty())
     .map(row => if row.starts_with(" ─") { "─" } else { "{row.trim_prefix(" ")}" })
