@@ -5,7 +5,7 @@ import ./dictionary { Character, Id }
 import ./linking { Loaded }
 import ./meanings
 import ./problems { Problem }
-import ./search { Search }
+import ./search { Pick, Search }
 
 pub type App {
   pub readonly search: Search,
@@ -91,7 +91,7 @@ pub fn App.add_highlighted_part(edit self) {
     == if (old @shown_parts).is_empty() {
       old @search.picks
     } else {
-      old @search.picks + [(old @shown_parts)[old @part_cursor]]
+      old @search.picks + [Pick { part: (old @shown_parts)[old @part_cursor] }]
     }
 
   part = @highlighted_part() else return
@@ -105,7 +105,7 @@ pub fn App.drop_pick(edit self, index: Size) {
   proved require index < @search.picks.size
   claim @search.picks == (old @search.picks).without(index)
 
-  part = @search.picks[index]
+  part = @search.picks[index].part
   var next = @search
   next.drop(index)
   @settle_on(next, part, @pick_cursor)

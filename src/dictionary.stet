@@ -2,7 +2,7 @@
 part dictionary_proofs
 
 import ./meanings
-import ./places { Placement }
+import ./places { Fit, Place, Placement }
 
 // A position in `Dictionary.characters`.
 pub type Id = Size
@@ -76,6 +76,46 @@ spec fn occurrences_among(characters: [Character], inners: [Part], whole: Int, p
   if last.id < whole { rest + occurrences(characters, last.id, part) } else { rest }
 }
 
+// How many of those fit a place. It follows the lines down, and `way` is what the signs have said
+// on the way to `whole`.
+pub spec fn occurrences_at(
+  characters: [Character],
+  whole: Int,
+  part: Int,
+  place: Place,
+  fit: Fit,
+  way: Placement,
+) -> Int {
+  claim result >= 0
+  decreases (max(whole, 0), 1, 0)
+
+  if not 0 <= whole < characters.size { return 0 }
+  own = if whole == part and fits(way, place, fit) { 1 } else { 0 }
+  own + occurrences_at_among(characters, characters[whole].parts, whole, part, place, fit, way)
+}
+
+spec fn occurrences_at_among(
+  characters: [Character],
+  inners: [Part],
+  whole: Int,
+  part: Int,
+  place: Place,
+  fit: Fit,
+  way: Placement,
+) -> Int {
+  claim result >= 0
+  decreases (max(whole, 0), 0, inners.size)
+
+  last = inners.last() else return 0
+  rest = occurrences_at_among(characters, inners[..inners.size - 1], whole, part, place, fit, way)
+  if last.id >= whole { return rest }
+  rest + occurrences_at(characters, last.id, part, place, fit, way.then(last.placement))
+}
+
+spec fn fits(way: Placement, place: Place, fit: Fit) -> Bool {
+  way.side(place.pair) == place.side or (fit is :possible and way.side(place.pair) is :unknown)
+}
+
 pub spec fn is_within_marked(characters: [Character], is_marked: [Bool], part: Int) -> Bool {
   any whole in 0..is_marked.size {
     is_marked[whole] and occurrences(characters, whole, part) > 0
@@ -126,7 +166,16 @@ pub fn Dictionary.containing(self, part: Id, times: Size) -> List<Bool> {
     result[id] == (occurrences(@characters, id, part) >= times)
   }
 
-  // Counting stops at `times`, since a full count could overflow.
+  @counts_of(part, times).map(count => count >= times)
+}
+
+// Counting stops at `times`, since a full count could overflow.
+fn Dictionary.counts_of(self, part: Id, times: Size) -> List<Size> {
+  claim result.size == @characters.size
+  claim every id in 0..@characters.size {
+    result[id] == min(occurrences(@characters, id, part), times)
+  }
+
   var counts = List<Size>()
   for id, character in @characters {
     invariant counts.size == id
@@ -141,6 +190,34 @@ pub fn Dictionary.containing(self, part: Id, times: Size) -> List<Bool> {
         == min(times, own + occurrences_among(@characters, character.parts[..at], id, part))
 
       count = min(count + counts[inner.id], times)
+    }
+
+    counts.push(count)
+  }
+
+  counts
+}
+
+// Like `containing`, but counts only the occurrences that fit this place.
+pub fn Dictionary.containing_at(self, part: Id, times: Size, place: Place, fit: Fit) -> List<Bool> {
+  claim result.size == @characters.size
+  claim every id in 0..@characters.size {
+    result[id] == (occurrences_at(@characters, id, part, place, fit, Placement {}) >= times)
+  }
+
+  totals = @counts_of(part, times)
+  var counts = List<Size>()
+  for character in @characters {
+    var count = 0
+    for inner in character.parts {
+      // Once the pair is decided, it's decided for all that's inside.
+      fitting = match inner.placement.side(place.pair) {
+        :undecided => counts[inner.id]
+        :unknown => if fit is :possible { totals[inner.id] } else { 0 }
+        side => if side == place.side { totals[inner.id] } else { 0 }
+      }
+
+      count = min(count + fitting, times)
     }
 
     counts.push(count)

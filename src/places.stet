@@ -20,6 +20,9 @@ pub table Place | pair: Pair  | side: Side {
   inside        | :enclosure  | :second
 }
 
+// Whether a part has to be known to be in a place, or may be there because its pair is unknown.
+pub type Fit = certain | possible
+
 // By default it's that of a character in itself.
 pub data Placement {
   horizontal: Side = :undecided,

@@ -118,21 +118,52 @@ pub fn expanded(lines: [Line], whole: Glyph) -> List<Glyph> {
   kept_parts(lines, whole).flat_map(part => expanded(lines, part)) + [whole]
 }
 
-pub fn model_candidates(lines: [Line], picks: [Glyph]) -> List<Glyph> {
-  Glyph.all.filter(whole => {
-    pieces = expanded(lines, whole)
-    lines.any(line => line.glyph == whole)
-      and picks.all(
-        part => pieces.count(piece => piece == part) >= picks.count(pick => pick == part)
-      )
-  })
+// The way to every occurrence of a part.
+fn ways_to(lines: [Line], whole: Glyph, part: Glyph) -> List<Way> {
+  if whole == part { return [[]] }
+  kept_ways(lines, whole)
+    .flat_map(((inner, step)) => ways_to(lines, inner, part).map(way => step + way))
 }
 
-pub fn model_palette(lines: [Line], picks: [Glyph]) -> List<Glyph> {
+// A pick in the model, whose place is a word, or else empty.
+pub data Choice { part: Glyph, place: Text = "" }
+
+fn fits(way: [Text], place: Str, allows_unknown: Bool) -> Bool {
+  pair = ways.pairs.first_where(words => words.any(word => word == place)) else panic("no {place}")
+  word = ways.word_for(way, pair) else return false
+  word == place or (allows_unknown and word == "unknown")
+}
+
+pub fn model_candidates(
+  lines: [Line],
+  picks: [Choice],
+  allows_unknown: Bool = true,
+) -> List<Glyph> {
+  Glyph.all.filter(
+    whole => lines.any(line => line.glyph == whole) and picks.all(pick => {
+      found = ways_to(lines, whole, pick.part)
+      found.size >= picks.count(other => other.part == pick.part)
+        and (pick.place == ""
+          or found.count(way => fits(way, pick.place, allows_unknown))
+            >= picks.count(other => other == pick))
+    })
+  )
+}
+
+pub fn model_palette(lines: [Line], picks: [Choice]) -> List<Glyph> {
   Glyph.all.filter(
     part => Glyph.all.any(whole => kept_parts(lines, whole).has(part))
-      and not model_candidates(lines, picks + [part]).is_empty()
+      and not model_candidates(lines, picks + [Choice { part }]).is_empty()
   )
+}
+
+pub fn model_move_on(lines: [Line], edit picks: List<Choice>, index: Size) {
+  round: List<Text> = ["", "left", "right", "top", "bottom", "outside", "inside"]
+  loop {
+    at = round.find(picks[index].place) else panic("it's a place")
+    picks[index].place = round[(at + 1) % round.size]
+    if not model_candidates(lines, picks).is_empty() { return }
+  }
 }
 
 // The nth of a long run of distinct characters.

@@ -18,7 +18,9 @@ pub fn Screen.press(edit self, keys: Str) -> Frame {
   @session.render((edit provider) => with ui.View = edit provider { view.show(edit @state) })
 }
 
-pub fn Screen.picks(self) -> Text { glyphs_of(@state.search.known.value, @state.search.picks) }
+pub fn Screen.picks(self) -> Text {
+  glyphs_of(@state.search.known.value, @state.search.picks.map(pick => pick.part))
+}
 
 pub fn Screen.shown_parts(self) -> Text { glyphs_of(@state.search.known.value, @state.shown_parts) }
 

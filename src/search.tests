@@ -1,6 +1,6 @@
 import ./linking
 import ./samples {
-  Glyph, Line, glyphs_of, id_of, model_candidates, model_palette, nth_glyph, orchard,
+  Choice, Glyph, Line, glyphs_of, id_of, model_candidates, model_palette, nth_glyph, orchard,
 }
 
 fn picking(file: Str, parts: Str) -> Search {
@@ -59,32 +59,96 @@ test "a part that's there 2^200 times can be counted" {
   expect search.candidates.size == 198 and search.listed().starts_with("{nth_glyph(3)}")
 }
 
+test "a place is decided by a sign thousands of levels above or below" {
+  top = nth_glyph(3000)
+  file = "{nth_glyph(0)} | | level 0 | ⿱木？\n{samples.tower(3000, 1)}全 | | all | ⿰？{top}"
+  var search = picking(file, "木")
+  search.move_on(0)
+  expect search.picks[0].place == :right and search.listed() == "全"
+  search.move_on(0)
+  expect search.picks[0].place == :top and search.candidates.size == 3002
+}
+
+test "one occurrence may answer for two places, if there are two in all" {
+  var search = picking("林 | | woods | ⿻⿰⿱木？？木\n杜 | | pear | ⿰⿱木？？", "木木")
+  search.move_on(0)
+  search.move_on(1)
+  expect search.picks.map(pick => pick.place) == [:left, :top] and search.listed() == "林"
+}
+
 fn names(glyphs: [Glyph]) -> List<Text> { glyphs.map(glyph => "{glyph.name}") }
 
-type Step = add(u8) | drop(u8)
+type Step = add(u8) | drop(u8) | move_on(u8)
 type Steps = List<Step> where it.size <= 12
 
-test "the candidates and the palette agree with the model" (lines: List<Line>, steps: Steps) {
-  var search = picking(samples.file_of(lines), ""), picks = List<Glyph>()
+fn expect_as_modeled(lines: [Line], steps: [Step]) {
+  var search = picking(samples.file_of(lines), ""), picks = List<Choice>()
+  by_size = Set.of(lines.map(line => line.glyph))
+    .keys()
+    .sorted_by(whole => samples.expanded(lines, whole).size)
   for step in steps {
     offers = model_palette(lines, picks)
     match step {
       :add(choice) => if not offers.is_empty() {
         part = offers[choice % offers.size]
         expect search.add(id_of(search.known.value, part.name))
-        picks.push(part)
+        picks.push(Choice { part })
       }
       :drop(choice) => if not picks.is_empty() {
         search.drop(choice % picks.size)
         picks.remove(choice % picks.size)
       }
+      :move_on(choice) => if not picks.is_empty() {
+        index = choice % picks.size
+        search.move_on(index)
+        samples.model_move_on(lines, edit picks, index)
+      }
     }
 
     characters = search.known.characters
-    expect search.candidates.map(id => characters[id].glyph).sorted()
-      == names(model_candidates(lines, picks))
+    expect search.picks.map(pick => (characters[pick.part].glyph[..], pick.place?.name else ""))
+      == picks.map(pick => (pick.part.name, pick.place[..]))
+
+    possible = model_candidates(lines, picks)
+    certain = model_candidates(lines, picks, allows_unknown: false)
+    expect search.candidates.map(id => characters[id].glyph) == names(
+      by_size.filter(whole => certain.has(whole))
+        + by_size.filter(whole => possible.has(whole) and not certain.has(whole))
+    )
     expect search.palette.map(id => characters[id].glyph).sorted()
       == names(model_palette(lines, picks))
+  }
+}
+
+test "the candidates and the palette agree with the model" (lines: List<Line>, steps: Steps) {
+  expect_as_modeled(lines, steps)
+}
+
+// Most random lines are cut as circular, which leaves few deep trees and few repeats.
+test "so they do in deep trees, as two picks go through their places" (
+  drawn: [Line; 6],
+  first: u8,
+  second: u8,
+  steps: Steps,
+) {
+  lines = List.filled_by(drawn.size, at => Line {
+    glyph: Glyph.all[at],
+    parts: if at == 0 { [] } else { drawn[at].parts.map(part => Glyph.all[Int(part) % at]) },
+    signs: drawn[at].signs,
+  })
+
+  turns: List<Step> = [:move_on(0), :move_on(1), :move_on(1), :move_on(0)]
+  expect_as_modeled(lines, [Step.add(first), :move_on(0), :add(second)] + turns + turns + steps)
+}
+
+test "until a place is given, signs make no difference" (lines: List<Line>, choices: [u8; 4]) {
+  var signed = picking(samples.file_of(lines), "")
+  var plain = picking(samples.file_of(lines.map(line => Line { ..line, signs: :plain })), "")
+  for choice in choices {
+    expect signed.listed() == plain.listed() and signed.offered() == plain.offered()
+    if plain.palette.is_empty() { break }
+    at = choice % plain.palette.size
+    expect signed.add(signed.palette[at]) and plain.add(plain.palette[at])
   }
 }
 

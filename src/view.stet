@@ -100,7 +100,7 @@ fn picks_panel(edit state: App) {
     }
 
     cursor = tiles("picks", picks.size, state.pick_cursor, :at_most(3), index => {
-      part_tile(state.character(picks[index]), picked)
+      part_tile(state.character(picks[index].part), picked)
     })
 
     state.move_pick_cursor(cursor)
@@ -124,7 +124,7 @@ fn palette_panel(edit state: App) {
     }
 
     cursor = tiles("palette", parts.size, state.part_cursor, :fill, index => {
-      is_picked = state.search.picks.has(parts[index])
+      is_picked = state.search.has_picked(parts[index])
       part_tile(state.character(parts[index]), if is_picked { picked } else { Style {} })
     })
 
@@ -212,7 +212,7 @@ fn heading(character: Character) {
 // sight. The places get what's left after that, and are shown whole or not at all.
 fn tree_row(state: App, row: breakdown.Row, branches: Str, width: Int) {
   part = state.character(row.id)
-  style = if state.search.picks.has(row.id) { picked } else { Style {} }
+  style = if state.search.has_picked(row.id) { picked } else { Style {} }
   start: List<Run> = [Run { text: branches, style: muted }, Run { text: glyph_cell(part), style }]
 
   var words = List<Run>(), marks = List<Run>()

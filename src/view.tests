@@ -1,5 +1,5 @@
 import extra/tui { Frame }
-import ./samples { Glyph, Line, orchard }
+import ./samples { Choice, Glyph, Line, orchard }
 import ./screens { Screen, green_in, highlighted_in, on_terminal, panel_in, texts_in }
 import ./starter
 import ./ways { Way }
@@ -570,7 +570,7 @@ test "the details are those of the row that's drawn highlighted, in a long list"
   }
 }
 
-fn expect_lists_as_modeled(frame: Frame, lines: [Line], picks: [Glyph]) {
+fn expect_lists_as_modeled(frame: Frame, lines: [Line], picks: [Choice]) {
   facts = facts_of(lines)
   query = frame.text().cut_text("matching: ").1?.cut('_').0
   parts = samples.model_palette(lines, picks).filter(part => {
@@ -589,7 +589,7 @@ fn expect_lists_as_modeled(frame: Frame, lines: [Line], picks: [Glyph]) {
     == parts.map(part => "{part.name} {name_of(facts, part.name)}")
   if not picks.is_empty() {
     expect screens.tiles_in(frame, "Picked")
-      == picks.map(part => "{part.name} {name_of(facts, part.name)}")
+      == picks.map(pick => "{pick.part.name} {name_of(facts, pick.part.name)}")
   }
 
   rows = texts_in(frame, "Candidates").filter_map(row => row.words().first())
@@ -612,7 +612,10 @@ test "every panel shows what the file says, after any keys and clicks" (
     if is_adding { expect screen.picks() == before + chosen }
     if frame.text().contains("Problems in your file") { continue }
 
-    picks = screen.picks().char_list().filter_map(char => Glyph.from_name("{char}"))
+    picks = screen.picks()
+      .char_list()
+      .filter_map(char => Glyph.from_name("{char}"))
+      .map(part => Choice { part })
     expect_lists_as_modeled(frame, lines, picks)
     glyph = expect_details_of_highlighted(frame, facts_of(lines), glyph)
     expect_picks_in_green(frame, facts_of(lines), screen.picks())
