@@ -117,6 +117,19 @@ pub fn App.drop_last_pick(edit self) {
   if not @search.picks.is_empty() { @drop_pick(@search.picks.size - 1) }
 }
 
+// Picked's cursor goes to the pick, so that its new place is in sight.
+pub fn App.move_pick_on(edit self, index: Size) {
+  proved require index < @search.picks.size
+
+  var next = @search
+  next.move_on(index)
+  @settle_on(next, next.picks[index].part, index)
+}
+
+pub fn App.move_last_pick_on(edit self) {
+  if not @search.picks.is_empty() { @move_pick_on(@search.picks.size - 1) }
+}
+
 pub fn App.clear_picks(edit self) {
   claim @search.picks.is_empty()
 

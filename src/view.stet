@@ -49,6 +49,7 @@ pub fn show(edit state: App) {
   }
 
   if ui.is_pressed(:backspace) { state.drop_last_pick() }
+  if ui.is_pressed(:char('w')) { state.move_last_pick_on() }
   if ui.is_pressed(:char('c')) { state.clear_picks() }
   if ui.is_pressed(:char('q')) { ui.quit() }
   if state.is_showing_problems { problems_dialog(edit state) }
@@ -86,7 +87,12 @@ fn help(state: App) -> Text {
     ""
   }
 
-  " Arrows move  {action}Bksp drop last  Tab pane  / find  c clear  q quit"
+  // Two hints are joined to make room for w in 80 columns.
+  if state.search.picks.is_empty() {
+    " Arrows move  {action}Bksp drop last  Tab pane  / find  c clear  q quit"
+  } else {
+    " Arrows/Tab move  {action}w place  Bksp drop last  / find  c clear  q quit"
+  }
 }
 
 fn is_chosen() -> Bool { ui.is_pressed(:enter) or ui.is_pressed(:char(' ')) }
@@ -100,10 +106,11 @@ fn picks_panel(edit state: App) {
     }
 
     cursor = tiles("picks", picks.size, state.pick_cursor, :at_most(3), index => {
-      part_tile(state.character(picks[index].part), picked)
+      pick_tile(state.character(picks[index].part), picks[index].place)
     })
 
     state.move_pick_cursor(cursor)
+    if ui.is_pressed(:char('w')) { state.move_pick_on(state.pick_cursor) }
     if is_chosen() or ui.is_pressed(:delete) { state.drop_pick(state.pick_cursor) }
   })
 }
@@ -149,6 +156,17 @@ fn tiles(name: Str, count: Size, cursor: Size, height: ui.Length, tile: fn(Size)
 
 fn part_tile(part: Character, style: Style) {
   ui.label("{fitted(part.glyph, glyph_width)} {part.name()}", style: style)
+}
+
+// The name gets the room that's left, so that it can't push the place out of sight.
+fn pick_tile(part: Character, place: Place?) {
+  given = place else return part_tile(part, picked)
+  mark = place_mark([given])
+  ui.with_size(height: :fixed(1), (width, _) => {
+    room = max(width - glyph_width - unicode.display_width(mark), 0)
+    name = unicode.truncate(" {part.name()}", room)
+    ui.label("{fitted(part.glyph, glyph_width)}{name}{mark}", style: picked)
+  })
 }
 
 fn candidates_panel(edit state: App) {

@@ -540,6 +540,7 @@ table Typed   | keys: Str {
   end         | "\x1b[F"
   backspace   | "\x7f"
   escape      | "\x1b"
+  place       | "w"
   find_glyph  | "/b"
   find_tone   | "/YIN"
   find_number | "/2"
@@ -588,8 +589,10 @@ fn expect_lists_as_modeled(frame: Frame, lines: [Line], picks: [Choice]) {
   expect screens.tiles_in(frame, "Parts").filter(tile => not tile.starts_with("No part")).sorted()
     == parts.map(part => "{part.name} {name_of(facts, part.name)}")
   if not picks.is_empty() {
-    expect screens.tiles_in(frame, "Picked")
-      == picks.map(pick => "{pick.part.name} {name_of(facts, pick.part.name)}")
+    expect screens.tiles_in(frame, "Picked") == picks.map(pick => {
+      mark = if pick.place == "" { "" } else { " ({pick.place})" }
+      "{pick.part.name} {name_of(facts, pick.part.name)}{mark}"
+    })
   }
 
   rows = texts_in(frame, "Candidates").filter_map(row => row.words().first())
@@ -612,10 +615,11 @@ test "every panel shows what the file says, after any keys and clicks" (
     if is_adding { expect screen.picks() == before + chosen }
     if frame.text().contains("Problems in your file") { continue }
 
-    picks = screen.picks()
-      .char_list()
-      .filter_map(char => Glyph.from_name("{char}"))
-      .map(part => Choice { part })
+    picks = screen.state.search.picks.map(pick => Choice {
+      part: Glyph.from_name(screen.state.character(pick.part).glyph) else panic("it's a glyph"),
+      place: pick.place?.name else "",
+    })
+
     expect_lists_as_modeled(frame, lines, picks)
     glyph = expect_details_of_highlighted(frame, facts_of(lines), glyph)
     expect_picks_in_green(frame, facts_of(lines), screen.picks())
