@@ -10,11 +10,11 @@ BLOCKS = [range(0x20000, 0x2FFFE), range(0x30000, 0x3FFFE)]
 GLYPHS = [chr(code) for block in BLOCKS for code in block][:COUNT]
 
 
-def write(name, parts_of):
+def write(name, parts_of, signs_of=lambda n: ""):
     with open(name, "w", encoding="utf-8") as file:
         for n, glyph in enumerate(GLYPHS):
             parts = " ".join(GLYPHS[part] for part in parts_of(n))
-            file.write(f"{glyph} | | number {n}. | {parts}\n")
+            file.write(f"{glyph} | | number {n}. | {signs_of(n)}{parts}\n")
     return name
 
 
@@ -56,6 +56,25 @@ play(write("wide.txt", lambda n: [] if n else range(1, COUNT)), [
     ("", f"Parts ({COUNT - 1})"),
     ("/number 777.\r", "Candidates (2)"),
     ("\r", "Candidates (1)"),
+])
+
+# Each character is two of the one before, side by side, so the first is left and right in them all.
+play(write("deep_signs.txt", lambda n: [n - 1, n - 1] if n else [], lambda n: "⿰" if n else ""), [
+    ("", f"Candidates ({COUNT})"),
+    ("\rw", f"Candidates ({COUNT - 1})"),
+    ("\rw", f"Candidates ({COUNT - 2})"),
+    ("w", f"Candidates ({COUNT - 1})"),
+    ("\t" + END, f"number {COUNT - 1}."),
+    ("\t" + END, "(right)"),
+])
+
+# The first character is all the others, under signs that are nested as deeply as they can be.
+nested = "⿴" + "⿱" * (COUNT - 3)
+play(write("wide_signs.txt", lambda n: [] if n else range(1, COUNT), lambda n: "" if n else nested), [
+    ("", f"Parts ({COUNT - 1})"),
+    ("/number 777.\r", "Candidates (2)"),
+    ("w", "(top)"),
+    ("\t\t" + END, "(inside)"),
 ])
 
 # All the characters are in one circle.
