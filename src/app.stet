@@ -5,7 +5,7 @@ import ./dictionary { Character, Id }
 import ./linking { Loaded }
 import ./meanings
 import ./problems { Problem }
-import ./search { Pick, Search }
+import ./search { Pick, Search, is_moved_on }
 
 pub type App {
   pub readonly search: Search,
@@ -120,6 +120,7 @@ pub fn App.drop_last_pick(edit self) {
 // Picked's cursor goes to the pick, so that its new place is in sight.
 pub fn App.move_pick_on(edit self, index: Size) {
   proved require index < @search.picks.size
+  claim is_moved_on(@search.known.characters, old @search.picks, @search.picks, index)
 
   var next = @search
   next.move_on(index)

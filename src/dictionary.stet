@@ -207,9 +207,36 @@ pub fn Dictionary.containing_at(self, part: Id, times: Size, place: Place, fit: 
 
   totals = @counts_of(part, times)
   var counts = List<Size>()
-  for character in @characters {
+  for id, character in @characters {
+    invariant counts.size == id
+    invariant every done in 0..id {
+      counts[done] == min(occurrences_at(@characters, done, part, place, fit, Placement {}), times)
+    }
+
     var count = 0
-    for inner in character.parts {
+    for at, inner in character.parts {
+      invariant count == min(
+        times,
+        occurrences_at_among(
+          @characters,
+          character.parts[..at],
+          id,
+          part,
+          place,
+          fit,
+          Placement {},
+        ),
+      )
+
+      proof first_sign_decides(
+        @characters,
+        inner.id,
+        part,
+        place,
+        fit,
+        Placement {}.then(inner.placement),
+      )
+
       // Once the pair is decided, it's decided for all that's inside.
       fitting = match inner.placement.side(place.pair) {
         :undecided => counts[inner.id]

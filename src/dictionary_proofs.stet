@@ -1,4 +1,4 @@
-// Lemmas about nesting, for the proof of `Dictionary.contained_in`.
+// Lemmas about nesting, for the proofs of `Dictionary.contained_in` and `Dictionary.containing_at`.
 part of dictionary
 
 // A part is in a character if it's the character itself, or is in one of its immediate parts.
@@ -53,5 +53,60 @@ proof fn marks_reach_down(characters: [Character], marks: [Bool], whole: Int, pa
     if marks[inner.id] and occurrences(characters, inner.id, part) > 0 { marks[part] }
   } by {
     marks_reach_down(characters, marks, inner.id, part)
+  }
+}
+
+// Once a pair is decided, all the occurrences below fit or none does. Until then, the way so far
+// makes no difference.
+proof fn first_sign_decides(
+  characters: [Character],
+  whole: Int,
+  part: Int,
+  place: Place,
+  fit: Fit,
+  way: Placement,
+) {
+  claim occurrences_at(characters, whole, part, place, fit, way)
+    == if way.side(place.pair) is :undecided {
+      occurrences_at(characters, whole, part, place, fit, Placement {})
+    } else if fits(way, place, fit) {
+      occurrences(characters, whole, part)
+    } else {
+      0
+    }
+
+  decreases (max(whole, 0), 1, 0)
+
+  if 0 <= whole < characters.size {
+    first_sign_decides_among(characters, characters[whole].parts, whole, part, place, fit, way)
+  }
+}
+
+proof fn first_sign_decides_among(
+  characters: [Character],
+  inners: [Part],
+  whole: Int,
+  part: Int,
+  place: Place,
+  fit: Fit,
+  way: Placement,
+) {
+  claim occurrences_at_among(characters, inners, whole, part, place, fit, way)
+    == if way.side(place.pair) is :undecided {
+      occurrences_at_among(characters, inners, whole, part, place, fit, Placement {})
+    } else if fits(way, place, fit) {
+      occurrences_among(characters, inners, whole, part)
+    } else {
+      0
+    }
+
+  decreases (max(whole, 0), 0, inners.size)
+
+  if inners.last() is some(last) {
+    first_sign_decides_among(characters, inners[..inners.size - 1], whole, part, place, fit, way)
+    if last.id < whole {
+      first_sign_decides(characters, last.id, part, place, fit, way.then(last.placement))
+      first_sign_decides(characters, last.id, part, place, fit, Placement {}.then(last.placement))
+    }
   }
 }

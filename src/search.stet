@@ -9,8 +9,8 @@ pub type Search {
   pub readonly known: Frozen<Dictionary>,
   // In the order that they were picked, with repeats.
   pub readonly picks: List<Pick>,
-  // The simplest come first, since they have the least besides the picks. But those that fit only
-  // because a pair is unknown come after the rest.
+  // Of those that fit as surely, the simplest come first, since they have the least besides the
+  // picks.
   pub readonly candidates: List<Id>,
   // The most widely used come first. That doesn't depend on the picks, so parts keep their order.
   pub readonly palette: List<Id>,
@@ -25,6 +25,12 @@ pub type Search {
     @palette.has(part)
       == (is_part(@known.characters, part)
         and has_match(@known.characters, @picks + [Pick { part }]))
+  }
+  // Those that fit only because a pair is unknown come after the rest.
+  claim every at in 1..@candidates.size {
+    if is_certain_fit(@known.characters, @picks, @candidates[at]) {
+      is_certain_fit(@known.characters, @picks, @candidates[at - 1])
+    }
   }
   // Nothing is listed twice.
   claim @candidates.all_distinct(id => id) and @palette.all_distinct(part => part)
@@ -45,6 +51,46 @@ spec fn is_placed(characters: [Character], picks: [Pick], pick: Pick, id: Int, f
   place = pick.place else return true
   occurrences_at(characters, id, pick.part, place, fit, Placement {})
     >= picks.count(other => other == pick)
+}
+
+spec fn is_certain_fit(characters: [Character], picks: [Pick], id: Int) -> Bool {
+  every pick in picks { is_placed(characters, picks, pick, id, :certain) }
+}
+
+// The picks, with another place for the one at `index`.
+spec fn with_place(picks: [Pick], index: Int, place: Place?) -> [Pick] {
+  require 0 <= index < picks.size
+
+  picks[..index] + [Pick { part: picks[index].part, place }] + picks[index + 1..]
+}
+
+// Whether a pick reaches `to` before it next has no place.
+spec fn comes_after(from: Place?, to: Place) -> Bool {
+  if from is some(place) { Int(place) < Int(to) } else { true }
+}
+
+// A pick has gone on to the first later place that leaves a candidate, or to no place if none does.
+// Nothing else has changed.
+pub spec fn is_moved_on(
+  characters: [Character],
+  before: [Pick],
+  after: [Pick],
+  index: Int,
+) -> Bool {
+  0 <= index < before.size
+    and after.size == before.size
+    and after == with_place(before, index, after[index].place)
+    and (if after[index].place is some(reached) {
+      comes_after(before[index].place, reached)
+    } else {
+      true
+    })
+    and every passed: Place {
+      if comes_after(before[index].place, passed)
+          and (after[index].place is not some(reached) or Int(passed) < Int(reached)) {
+        not has_match(characters, with_place(before, index, passed))
+      }
+    }
 }
 
 spec fn has_match(characters: [Character], picks: [Pick]) -> Bool {
@@ -91,12 +137,21 @@ pub fn Search.drop(edit self, index: Size) {
 // Moves a pick on to the next place that leaves a candidate, or to no place after the last.
 pub fn Search.move_on(edit self, index: Size) {
   require index < @picks.size
+  claim is_moved_on(@known.characters, old @picks, @picks, index)
   claim @known == old @known
 
   var picks = copy @picks
   first = if picks[index].place is some(place) { Int(place) + 1 } else { 0 }
-  for place in Place.all[first..] {
-    picks[index].place = place
+  for at in first..Place.all.size {
+    invariant picks == with_place(@picks, index, picks[index].place)
+    invariant every passed: Place {
+      if first <= Int(passed) < at {
+        not has_match(@known.characters, with_place(@picks, index, passed))
+      }
+    }
+
+    picks[index].place = Place.all[at]
+    prove picks == with_place(@picks, index, Place.all[at])
     if mark_candidates(@known.value, picks).has(true) {
       self = Search.of(@known, picks)
       return
@@ -104,6 +159,9 @@ pub fn Search.move_on(edit self, index: Size) {
   }
 
   picks[index].place = none
+
+  // Taking a place away loses no candidate.
+  prove every id in @candidates { is_match(@known.characters, picks, id) }
   self = Search.of(@known, picks)
 }
 
