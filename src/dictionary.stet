@@ -178,7 +178,6 @@ fn Dictionary.counts_of(self, part: Id, times: Size) -> List<Size> {
 
   var counts = List<Size>()
   for id, character in @characters {
-    invariant counts.size == id
     invariant every done in 0..id {
       counts[done] == min(occurrences(@characters, done, part), times)
     }

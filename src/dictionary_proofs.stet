@@ -104,6 +104,8 @@ proof fn first_sign_decides_among(
 
   if inners.last() is some(last) {
     first_sign_decides_among(characters, inners[..inners.size - 1], whole, part, place, fit, way)
+
+    // Each side of the claim goes down to the last part by a way of its own.
     if last.id < whole {
       first_sign_decides(characters, last.id, part, place, fit, way.then(last.placement))
       first_sign_decides(characters, last.id, part, place, fit, Placement {}.then(last.placement))

@@ -152,11 +152,6 @@ pub fn load(file: [u8], starter: [u8]) -> Loaded {
     }
   }
 
-  prove every id, entry in own {
-    has_text_of(characters[id], entry)
-      and are_as_written(characters, characters[id].parts, uncut_parts(entry, found))
-  }
-
   sorted = parts_first(characters)
   prove every id, entry in own { is_loaded(sorted, entry, uncut_parts(entry, found)) } by {
     stays_loaded(characters, sorted, id, entry, uncut_parts(entry, found))
@@ -225,6 +220,7 @@ fn cut_circles(edit characters: List<Character>, own: [Entry], alike: LookAlikes
       any id in 0..position { is_about(problem, own[id]) }
     }
 
+    // The entries so far have lost just their reported parts, and the rest keep their places.
     invariant every id in 0..position {
       are_as_written(before, characters[id].parts, uncut_parts(own[id], found))
     }

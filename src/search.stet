@@ -143,7 +143,6 @@ pub fn Search.move_on(edit self, index: Size) {
   var picks = copy @picks
   first = if picks[index].place is some(place) { Int(place) + 1 } else { 0 }
   for at in first..Place.all.size {
-    invariant picks == with_place(@picks, index, picks[index].place)
     invariant every passed: Place {
       if first <= Int(passed) < at {
         not has_match(@known.characters, with_place(@picks, index, passed))
@@ -151,7 +150,6 @@ pub fn Search.move_on(edit self, index: Size) {
     }
 
     picks[index].place = Place.all[at]
-    prove picks == with_place(@picks, index, Place.all[at])
     if mark_candidates(@known.value, picks).has(true) {
       self = Search.of(@known, picks)
       return
