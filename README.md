@@ -1,31 +1,31 @@
 # hanzi
 
-Finds a Chinese character by the parts that you can see in it. Pick a tree and a mouth, and it lists the characters that have both, however deeply nested, with each one's reading, meaning and breakdown. Pick a part twice for characters that have it at least twice.
+Finds a Chinese character by the parts that you can see in it. Pick a tree and a mouth, and it lists the characters that have both, however deeply nested, with each one's reading, meaning and breakdown. Pick a part twice for characters that have it at least twice, or press `w` to say where it is.
 
     ╭ Picked (2) ──────────────────────────────────────────────────────────────────╮
-    │木 tree            口 mouth                                                   │
+    │木 tree            口 mouth (bottom)                                          │
     ╰──────────────────────────────────────────────────────────────────────────────╯
-    ╭ Parts (11) ──────────────────────────────────────────────────────────────────╮
-    │十 ten             大 big              禾 grain           古 ancient          │
-    │加 add             可 can              力 strength        丁 cube             │
-    │士 scholar         吉 lucky            奇 strange                             │
+    ╭ Parts (8) ───────────────────────────────────────────────────────────────────╮
+    │十 ten             大 big              古 ancient         可 can              │
+    │丁 cube            士 scholar          吉 lucky           奇 strange          │
+    │                                                                              │
     │                                                                              │
     │                                                                              │
     │                                                                              │
     ╰──────────────────────────────────────────────────────────────────────────────╯
-    ╭ Candidates (7) ──────────────╮╭ Details ─────────────────────────────────────╮
+    ╭ Candidates (4) ──────────────╮╭ Details ─────────────────────────────────────╮
     │杏 xìng   apricot             ││ 桔 jú                                        │
-    │呆 dāi    dull; to stay       ││ tangerine                                    │
-    │和 hé     and; harmony        ││ ───────────────────────────────────────────  │
-    │枯 kū     withered            ││ 桔 jú tangerine                              │
-    │架 jià    rack; frame         ││ ├─ 木 mù tree                                │
-    │桔 jú     tangerine           ││ └─ 吉 jí lucky                               │
-    │椅 yǐ     chair               ││    ├─ 士 shì scholar                         │
-    │                              ││    └─ 口 kǒu mouth                           │
+    │枯 kū     withered            ││ tangerine                                    │
+    │桔 jú     tangerine           ││ ───────────────────────────────────────────  │
+    │椅 yǐ     chair               ││ 桔 jú tangerine                              │
+    │                              ││ ├─ 木 mù tree (left)                         │
+    │                              ││ └─ 吉 jí lucky (right)                       │
+    │                              ││    ├─ 士 shì scholar (right, top)            │
+    │                              ││    └─ 口 kǒu mouth (right, bottom)           │
     │                              ││                                              │
     │                              ││                                              │
     ╰──────────────────────────────╯╰──────────────────────────────────────────────╯
-     Arrows move  Bksp drop last  Tab pane  / find  c clear  q quit
+     Arrows/Tab move  w place  Bksp drop last  / find  c clear  q quit
 
 ## Running it
 Build it with `stet build`, and use a UTF-8 terminal with a Chinese font, 80 by 24 or larger. Characters of ambiguous width, such as the borders and vowels with tone marks, count as one column, and the terminal has to draw them so. Some that are set up for Chinese draw them wide until you change that setting.
@@ -41,6 +41,7 @@ Build it with `stet build`, and use a UTF-8 terminal with a Chinese font, 80 by 
 | Tab, Shift-Tab | Go to the next or the previous pane |
 | Enter, Space | In Parts, add the highlighted part. In Picked, drop it |
 | Delete | In Picked, drop the highlighted part |
+| w | Move a pick on to its next place. In Picked that's the highlighted pick, and elsewhere the last |
 | Backspace | Drop the last pick |
 | c | Drop every pick |
 | / | Find a part by typing its name or reading. Esc cancels |
@@ -51,18 +52,41 @@ A part is found only where the lines list it. How far a character breaks down is
 
 Candidates with the smallest breakdown come first, and so do the parts that the most characters use directly.
 
+## Places
+A new pick has no place. `w` moves it on through left, right, top, bottom, outside, inside and no place again, and passes over any that would leave no candidate. Put two picks of 口 on top, and a candidate needs two there. Each row of the tree gives its known places in the whole character, if it has room.
+
+Places come from the signs in the lines, and are in three pairs: left and right, top and bottom, outside and inside. On the way down from the whole character to a part, the first sign of each pair decides it. So 木 in 想 is left and top, and 又 in 树 is right, though it's left in 对.
+- A middle piece, such as 米 in 粥, has neither place of its pair, and nor has anything inside it. The same goes for a pair that no sign decides, so a character has no place in itself.
+- ⿻ decides nothing, and nor does a plain list of one piece.
+- A plain list of several pieces, or signs that don't fit, make every pair that's still undecided unknown. That fits both places, so the character isn't hidden, but it comes after those that are known to fit.
+
+Places follow the signs, and not the eye. In `⿺辶元`, 辶 is outside, and not left. If you can't find a character, try another place for the part, or none.
+
 ## Your file
 It's UTF-8 text, with a line for each character. [src/starter.txt](src/starter.txt) is a longer example.
 
     # character | reading | meaning | immediate parts
     龙 | lóng | dragon |
-    笼 | lóng | cage; steamer basket | ⺮ 龙
+    笼 | lóng | cage; steamer basket | ⿱⺮龙
+    杳 | yǎo | dim | 木 日
 
 Lines can be in any order. The reading and the parts may be blank. List a part as many times as it occurs. The palette calls a part by its first meaning, so put a semicolon between meanings.
 
+The parts may be a plain list, or one sign and then its pieces, as in published breakdowns. A piece is a part, or another sign with its pieces, so 品 is `⿱口⿰口口`. Spaces are optional. `？` or `?` is a piece that stands for unlisted strokes, as in `⿸？口` for 右. Neither it nor a sign is ever a part.
+
+| Sign | Its pieces |
+|-|-|
+| ⿰ | left, right |
+| ⿲ | left, middle, right |
+| ⿱ | top, bottom |
+| ⿳ | top, middle, bottom |
+| ⿴ ⿵ ⿶ ⿷ ⿸ ⿹ ⿺ | outside, inside |
+| ⿻ | two, overlaid |
+
 Each problem is reported with its line number, and the rest of the file still works:
 - A line that can't be read, or a second line for the same character, is skipped.
-- A circular entry loses the parts that lead back to it.
+- A circular entry loses the parts that lead back to it, and the others keep their places.
+- An entry whose signs don't fit keeps its parts, and their places are unknown.
 - A part with no line of its own is shown as "(no entry)", and can still be picked.
 
 Text that's copied from a PDF may have a look-alike in place of a character, such as a radical symbol or a form with a variation selector. That's a separate character, so picking the usual one won't find it. If a part has no entry and a look-alike has one, the report tells them apart:
@@ -73,37 +97,42 @@ Text that's copied from a PDF may have a look-alike in place of a character, suc
 These hold for any file, and after any keys. They're about the program's answers, and don't say that it can't crash.
 
 **Loading** ([entries.stet](src/entries.stet), [linking.stet](src/linking.stet))
-- The file is cut into lines at each LF, CR LF or CR. Every line that isn't ignored becomes an entry or is reported with its number. A line that can be read is skipped only if an earlier one has the same character.
-- Each entry is loaded with its own reading, meaning and parts, in order and with their repeats. It loses a part only if that part is reported as circular on its line.
+- The file is cut into lines at each LF, CR LF or CR. Every line that isn't ignored becomes an entry or is reported with its number. A line that can be read is skipped only if an earlier one has the same character. An entry is reported for its signs exactly when they were judged not to fit.
+- Each entry is loaded with its own reading, meaning and parts, in order, with their repeats and in the places that its line gave them. It loses a part only if that part is reported as circular on its line.
 - A starter character is loaded whole, unless your file has an entry for it. No character is loaded twice, and one with no entry has no parts.
 - A part in your file is reported as unknown exactly when it has no entry. That report carries a look-alike exactly when one has an entry, and it's the first, with your file before the starter set. Which characters look alike, and the report's words, are only tested.
 
-These take one line's reading as given. Dropping a byte-order mark, telling a blank line or a comment from the rest, cutting a line into its fields and judging whether it's broken are only tested. So is finding the circles: that every line on one is reported, and that no other is called circular.
+These take one line's reading as given. Dropping a byte-order mark, telling a blank line or a comment from the rest, cutting a line into its fields, judging whether it's broken, and reading its signs, for whether they fit and where they put each part, are only tested. So is finding the circles: that every line on one is reported, and that no other is called circular.
 
 **Searching** ([search.stet](src/search.stet), [dictionary.stet](src/dictionary.stet))
-- The candidates are exactly the characters with an entry that contain each picked part, at any depth, at least as many times as it was picked. A character contains itself once.
-- The palette has exactly the parts that would leave at least one candidate, and only those can be added. Neither list has anything twice.
-- Adding or dropping a part never leaves an empty list, and changes no other pick.
+- The candidates are exactly the characters with an entry that contain each picked part, at any depth, at least as many times as it was picked. A character contains itself once. For each place that's been given, they also have at least as many of the part that are there, or whose pair is unknown, as were put there. The first sign of a pair on the way down decides it.
+- Those that fit only because a pair is unknown come after the rest.
+- The palette has exactly the parts that would leave at least one candidate if added with no place, and only those can be added. Neither list has anything twice.
+- Adding or dropping a part, or moving it on, never leaves an empty list, and changes no other pick.
+- Moving a pick on gives it the first later place that leaves a candidate, or no place if there's none.
+
+The order of the six places, which side of which pair each one names, and which pick `w` acts on are only tested.
 
 **The screen** ([app.stet](src/app.stet), [view.stet](src/view.stet), [breakdown.stet](src/breakdown.stet))
 - With no name typed, the list behind the Parts pane is the search's palette. With one, it's exactly the parts of that palette that match the name. What counts as a match is only tested.
 - Every tile in the Parts pane is made from a part of the search's palette, and adding the part at the cursor adds just that part.
 - Each of the three cursors is inside its list, unless that's empty.
 - The heading and the tree in Details are made from the candidate at the cursor.
-- In that tree, exactly its character's parts hang from each row, in order, unless an earlier row for that character has them. That they're listed directly under that row, with the right branch lines, is only tested.
+- In that tree, exactly its character's parts hang from each row, in order, unless an earlier row for that character has them. Each row carries what the signs decide on the way down to it from the whole character. Naming those places is only tested. So is that the parts are listed directly under their row, with the right branch lines.
 
-These stop at what the view is about to draw. That it's all drawn, in the right words and places, and that the row at the cursor is the highlighted one, is only tested.
+These stop at what the view is about to draw. That it's all drawn, in the right words and cells, and that the row at the cursor is the highlighted one, is only tested.
 
 ## What's checked at run time
 That no circle survives loading, that each character is stored after its parts, and that each entry has a name. The program would panic if one failed.
 
 ## What's only tested
-Besides the above: the order of the lists and of the problems, the messages, what each key does, the options and exit codes, and how wide characters line up.
-- Loading is compared with a slow model on generated files that mix sound, broken, repeated and circular lines, with and without a starter set. So are the search's lists and their order, on files of readable lines.
+Besides the above: the rest of the lists' order, the order of the problems, the messages, what each key does, the options and exit codes, and how wide characters line up.
+- Loading is compared with a slow model on generated files that mix sound, broken, repeated and circular lines, with and without signs or a starter set. So is the reading of signs, and so are the search's lists and their order, on files of readable lines, as picks are added, dropped and moved on.
+- Until a place is given, generated files give the same lists, in the same order, with their signs and without.
 - After random keys and clicks, the four panes are read from the screen and compared with the file, including the tree of whichever row is drawn highlighted, and which parts are green.
 - On generated mixes of wide and narrow characters, at 60 to 129 columns, the borders and columns are checked on an emulated terminal, and the borders again with the list of problems open. A real terminal or font may disagree about a character's width.
 - The reports of unknown parts are compared with a model on generated files of look-alikes.
-- Each of Unicode's invisible characters is tried before, after and in place of a glyph. Names, the order of exact matches and a tree row's marks are tested on generated readings and meanings.
+- Each of Unicode's invisible characters is tried before, after and in place of a glyph. Names, the order of exact matches, a tree row's marks and a tile's place are tested on generated readings and meanings.
 - Generated parts, whether sound, circular or with no entry, are looked for by their glyphs, their readings, each meaning and "no entry".
-- The built program is run on files of 100,000 characters.
-- The starter set is tested for broken entries, and what each of its parts finds is compared with a list that was written by eye. Each squeezed form is tested to have its full form. The set's parts, readings and meanings weren't compared with a dictionary.
+- The built program is run on files of 100,000 characters, with and without signs.
+- The starter set is tested for broken entries, and what each of its parts finds, and where each immediate part is, are compared with lists that were written by eye. Each squeezed form is tested to have its full form. The set's parts, signs, readings and meanings weren't compared with a dictionary.
