@@ -571,6 +571,21 @@ test "the details are those of the row that's drawn highlighted, in a long list"
   }
 }
 
+// A row of Picked on a screen of 120 columns, where the first of seven tiles gets 15 and the
+// others 16.
+fn model_tiles(facts: Facts, picks: [Choice]) -> Text {
+  tiles = List.filled_by(picks.size, at => {
+    pick = picks[at]
+    width = if at == 0 { 15 } else { 16 }
+    mark = if pick.place == "" { "" } else { " ({pick.place})" }
+    start = "{padded(pick.part.name)} {name_of(facts, pick.part.name)}"
+    room = width - mark.size
+    "{if start.size > room { "{start[..room - 1]}…" } else { start }}{mark}".pad_end(width)
+  })
+
+  tiles.join(" ").trim_end()
+}
+
 fn expect_lists_as_modeled(frame: Frame, lines: [Line], picks: [Choice]) {
   facts = facts_of(lines)
   query = frame.text().cut_text("matching: ").1?.cut('_').0
@@ -589,10 +604,7 @@ fn expect_lists_as_modeled(frame: Frame, lines: [Line], picks: [Choice]) {
   expect screens.tiles_in(frame, "Parts").filter(tile => not tile.starts_with("No part")).sorted()
     == parts.map(part => "{part.name} {name_of(facts, part.name)}")
   if not picks.is_empty() {
-    expect screens.tiles_in(frame, "Picked") == picks.map(pick => {
-      mark = if pick.place == "" { "" } else { " ({pick.place})" }
-      "{pick.part.name} {name_of(facts, pick.part.name)}{mark}"
-    })
+    expect texts_in(frame, "Picked") == picks.chunks(7).map(row => model_tiles(facts, row))
   }
 
   rows = texts_in(frame, "Candidates").filter_map(row => row.words().first())
