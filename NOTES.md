@@ -1,7 +1,8 @@
 # Notes
 
 ## Open questions about the spec
-None.
+- Should a twin be shown when adding it would leave no candidate? The ticket for twins has every part bring its twin along, but rule 3 and SPEC.md forbid such a tile, and they win. With 女 picked, 马 is offered for 妈, and 鸟 isn't.
+- Should a twin be shown when it has an entry, but is a part of no other character? For now it isn't, as with any such character. It's still a candidate.
 
 ## Rules that must always hold
 1. If the lines give my character the parts that I picked, it's in the list, however deeply they're nested. Only a part that's reported as circular is left out. Giving a place never hides a character whose lines put the part there, however deeply, or leave its place unknown.
@@ -12,6 +13,9 @@ None.
 6. Columns and borders stay lined up, whatever mix of wide and narrow characters my file has.
 7. A part with no entry is always reported, and the report never seems to deny an entry that a look-alike has.
 8. Until I give a place, signs make no difference to the candidates or the palette.
+9. No other part ever stands between twins in the palette.
+10. Twins make no difference to which part I get if I type a name and press Enter.
+11. Twins make no difference to the candidates that my picks list, or to their order.
 
 ## Other rules
 - A character contains itself once, so picking 木 lists 木 as well as 林.
@@ -25,6 +29,8 @@ None.
 - A faulty entry loses as little as it can. One that names an unknown part is kept whole.
 - Each of the user's lines on a circle is reported and cut. If 木 is given the part 林 by mistake, a correct line for 林 loses its 木 too, until the file is mended.
 - The palette has only characters that are a part of some other character. Every entry is a candidate, including forms such as 氵 that never stand alone.
+- A part brings its twin along only if the palette offers that twin with no name typed. Otherwise it stands alone, and a twin that isn't offered brings nothing, even if its name is typed.
+- Twins go by their glyphs as written, whatever their lines say, so a look-alike of 口 isn't 囗's twin.
 - In the starter set a basic part may have another that's in plain sight, as 反 has 又 and 鱼 has 田 and 一. Leftover strokes aren't listed. Every line with several parts has signs, and a line with one part has none.
 - In the starter set a squeezed form has its full form as its only part, so picking 水 also finds 河.
 - Ties in either list go by the order of the lines, with the user's file before the starter set.
@@ -37,7 +43,7 @@ None.
 - After the picks change, the first candidate is highlighted. The palette's cursor goes to the part that was added, dropped or moved on by `w`, or to the first part if that one isn't offered. With a pick, `w` counts as a change even if it comes round to where it began.
 - Picked grows to three rows, and then scrolls to the pick that was last added or moved on by `w`, which it highlights. Its title gives the count. A tile ends with its pick's place, and the name is cut before the place is.
 - Any part can be found by any of its meanings, and one with no entry by "no entry".
-- Finding a part by name ignores case, tone marks and extra spaces, and lists exact matches first. Any one of a part's meanings or readings is an exact match, and readings are separated by spaces, commas, semicolons or slashes. Finding ends when the picks change or the focus leaves the palette.
+- Finding a part by name ignores case, tone marks and extra spaces, and lists exact matches first, before twins are brought along. Any one of a part's meanings or readings is an exact match, and readings are separated by spaces, commas, semicolons or slashes. Finding ends when the picks change or the focus leaves the palette.
 - The tree and the tiles show just the picked parts in green, wherever they are. A pick's place is green with its tile, and a row's places aren't. A compound part that recurs is expanded once, and marked "(as above)" after that. A long reading or name is cut to leave room for that mark and for "(circular)". A row that's too deep to indent begins with its depth.
 - A tree row's places come after its name, which may be "(no entry)", and ahead of its other marks. A row that's short of room loses all its places before anything is cut.
 - With a pick, the hints offer `w` and still fit in 80 columns, except while a name is typed, when it's a letter.
