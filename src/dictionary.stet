@@ -3,6 +3,7 @@ part dictionary_proofs
 
 import ./meanings
 import ./places { Fit, Place, Placement }
+import ./twins { are_twins, twin_of }
 
 // A position in `Dictionary.characters`.
 pub type Id = Size
@@ -42,10 +43,22 @@ pub type Dictionary {
   pub readonly use_counts: List<Size>,
   // For each character, how many rows its fully expanded tree would have.
   pub readonly complexities: List<Int>,
+  // For each character, its twin, if it has one that's loaded.
+  pub readonly twin_ids: List<Id?>,
 }
   claim @use_counts.size == @characters.size and @complexities.size == @characters.size
   claim are_parts_first(@characters)
   claim every id in 0..@characters.size { (@use_counts[id] > 0) == is_part(@characters, id) }
+  claim are_twins_of(@characters, @twin_ids)
+
+spec fn are_twins_of(characters: [Character], twin_ids: [Id?]) -> Bool {
+  twin_ids.size == characters.size and every id in 0..characters.size {
+    every other: Id {
+      (twin_ids[id] == other)
+        == (other < characters.size and are_twins(characters[id].glyph, characters[other].glyph))
+    }
+  }
+}
 
 pub fn are_parts_first(characters: [Character]) -> Bool {
   every id in 0..characters.size { characters[id].parts.all(part => part.id < id) }
@@ -124,9 +137,15 @@ pub spec fn is_within_marked(characters: [Character], is_marked: [Bool], part: I
 
 pub fn Dictionary.new(take characters: List<Character>) -> Dictionary {
   require are_parts_first(characters)
+  proved require characters.all_distinct(character => character.glyph)
   claim result.characters == characters
 
-  Dictionary { use_counts: count_uses(characters), complexities: measure(characters), characters }
+  Dictionary {
+    use_counts: count_uses(characters),
+    complexities: measure(characters),
+    twin_ids: find_twins(characters),
+    characters,
+  }
 }
 
 pub fn Dictionary.size(self) -> Size { @characters.size }
@@ -156,6 +175,16 @@ fn measure(characters: [Character]) -> List<Int> {
   }
 
   complexities
+}
+
+fn find_twins(characters: [Character]) -> List<Id?> {
+  proved require characters.all_distinct(character => character.glyph)
+  claim are_twins_of(characters, result)
+
+  characters.map(character => {
+    twin = try twin_of(character.glyph)
+    characters.find_where(other => other.glyph == twin)
+  })
 }
 
 // Says of each character whether it contains `part` at least `times` times, at any depth. A
