@@ -16,14 +16,15 @@ pub type App {
   pub is_showing_problems: Bool = false,
   // What has been typed to find a part by name, or none if keys are commands.
   pub readonly query: Text? = none,
-  // The search's palette, narrowed by the query.
+  // The search's palette, narrowed by the query, with twins side by side.
   pub readonly shown_parts: List<Id>,
   pub readonly part_cursor: Size = 0,
   pub readonly pick_cursor: Size = 0,
   pub readonly candidate_cursor: Size = 0,
 }
-  // With no name typed, the parts that are shown are the search's palette.
-  claim @query is not none or @shown_parts == @search.palette
+  // With no name typed, the parts that are shown are the search's palette, and only twins move.
+  claim @query is not none or @shown_parts == paired(@search, @search.palette)
+  claim @query is not none or every part in @search.palette { @shown_parts.has(part) }
   // A name never brings in a part that would leave nothing, and hides only those that it doesn't
   // fit.
   claim every part in @shown_parts { @search.palette.has(part) }
@@ -48,7 +49,7 @@ pub fn App.new(take loaded: Loaded) -> App {
   everything = Search.new(loaded.dictionary)
   App {
     widest_reading: widths.max() else 0,
-    shown_parts: everything.palette,
+    shown_parts: with_twins(everything, everything.palette),
     search: everything,
     problems: Frozen.of(loaded.problems),
   }
@@ -179,8 +180,9 @@ fn labels(part: Character) -> [Text; 3] {
 pub fn App.stop_finding(edit self) {
   claim @query is none and identical(@search, old @search)
 
-  @part_cursor = place_of(@highlighted_part(), @search.palette)
-  @shown_parts = @search.palette
+  parts = with_twins(@search, @search.palette)
+  @part_cursor = place_of(@highlighted_part(), parts)
+  @shown_parts = parts
   @query = none
 }
 
@@ -190,11 +192,45 @@ fn App.settle_on(edit self, take next: Search, part: Id?, pick_cursor: Size) {
   claim identical(@search, next)
 
   @query = none
-  @shown_parts = next.palette
-  @part_cursor = place_of(part, next.palette)
+  @shown_parts = with_twins(next, next.palette)
+  @part_cursor = place_of(part, @shown_parts)
   @pick_cursor = min(pick_cursor, max(next.picks.size - 1, 0))
   @candidate_cursor = 0
   @search = next
+}
+
+// Going down the list, each part's twin goes right after it, unless that twin has come already.
+spec fn paired(search: Search, parts: [Id]) -> [Id] {
+  last = parts.last() else return []
+  before = paired(search, parts[..parts.size - 1])
+  if before.has(last) { return before }
+  if offered_twin(search, last) is some(twin) and not before.has(twin) {
+    before + [last, twin]
+  } else {
+    before + [last]
+  }
+}
+
+spec fn offered_twin(search: Search, part: Id) -> Id? {
+  twin = try (try search.known.twin_ids.get(part))
+  if search.palette.has(twin) { twin } else { none }
+}
+
+// A twin that the search doesn't offer stays out, since it could lead to an empty list. Only the
+// few parts that have a twin cost a pass over a list.
+fn with_twins(search: Search, parts: [Id]) -> List<Id> {
+  claim result == paired(search, parts)
+
+  var shown = List<Id>()
+  for part in parts {
+    if search.known.twin_ids[part] is some(twin) and search.palette.has(twin) {
+      if not shown.has(part) { shown.extend([part, twin]) }
+    } else {
+      shown.push(part)
+    }
+  }
+
+  shown
 }
 
 // The first part stands in for one that isn't offered.
