@@ -25,12 +25,15 @@ pub type App {
   // With no name typed, the parts that are shown are the search's palette, and only twins move.
   claim @query is not none or @shown_parts == paired(@search, @search.palette)
   claim @query is not none or every part in @search.palette { @shown_parts.has(part) }
-  // A name never brings in a part that would leave nothing, and hides only those that it doesn't
-  // fit.
+  // A name never brings in a part that would leave nothing, and hides a part only if it fits
+  // neither that nor its twin.
   claim every part in @shown_parts { @search.palette.has(part) }
   claim if @query is some(typed) {
     every part in @search.palette {
-      @shown_parts.has(part) == answers_to(@search.known.characters[part], wanted_by(typed))
+      @shown_parts.has(part)
+        == (answers_to(@search.known.characters[part], wanted_by(typed))
+          or (offered_twin(@search, part) is some(twin)
+            and answers_to(@search.known.characters[twin], wanted_by(typed))))
     }
   }
   claim @shown_parts.all_distinct(part => part)
@@ -140,17 +143,20 @@ pub fn App.clear_picks(edit self) {
   @settle_on(next, none, 0)
 }
 
-// Shows the offered parts whose glyph, reading or meaning has this text, whatever its case and
-// tone marks. Exact matches come first, so that "ear" finds 耳 before 心, the heart.
 pub fn App.find_parts(edit self, query: Str) {
   claim @query == query and identical(@search, old @search)
 
-  wanted = wanted_by(query)
-  @shown_parts = @search.palette
-    .filter(id => answers_to(@character(id), wanted))
-    .sorted_by(id => wanted.is_empty() or not is_called(@character(id), wanted))
+  @shown_parts = with_twins(@search, matches(@search, wanted_by(query)))
   @query = query
   @part_cursor = 0
+}
+
+// The offered parts whose glyph, reading or meaning has this text, whatever its case and tone
+// marks. Exact matches come first, so that "ear" finds 耳 before 心, the heart.
+fn matches(search: Search, wanted: Str) -> List<Id> {
+  search.palette
+    .filter(id => answers_to(search.known.characters[id], wanted))
+    .sorted_by(id => wanted.is_empty() or not is_called(search.known.characters[id], wanted))
 }
 
 // It's spaced as the file's fields are.

@@ -1,6 +1,6 @@
 import extra/term_ui as ui
 import ./linking
-import ./samples { id_of }
+import ./samples { Glyph, Line, id_of }
 import ./screens { Screen, tiles_in }
 import ./starter
 
@@ -98,4 +98,133 @@ test "parts with no twin are as before" {
   expect screen.shown_parts() == "米"
   _ = screen.press("\r{back_tab}\x1b[H{right}")
   expect tiles_in(screen.press("w"), "Picked") == ["弓 bow", "弓 bow (left)", "米 rice"]
+}
+
+test "a name brings the twin along, and the title counts it" {
+  var screen = with_starter()
+  _ = screen.pick("木")
+  frame = screen.press("/mouth")
+  expect frame.text().contains("╭ Parts (2) matching: mouth_")
+  expect tiles_in(frame, "Parts") == ["口 mouth", "囗 enclosure"]
+  _ = screen.press("{right}\r")
+  expect screen.picks() == "木囗" and screen.candidates() == "困"
+}
+
+test "the part that was named comes first, and Enter adds it" {
+  var screen = with_starter()
+  _ = screen.press("/scholar")
+  expect screen.shown_parts() == "士土"
+  _ = screen.press("\r")
+  expect screen.candidates() == "士吉桔"
+  _ = screen.press("c/enclosure")
+  expect screen.shown_parts() == "囗口"
+  _ = screen.press("\r")
+  expect screen.candidates() == "囗困回"
+}
+
+test "each match is followed by its twin" {
+  (typed, shown) = each(("mu", "木目日相"), ("ren", "亻人八力刀"), ("tree", "木"), ("zzz", ""))
+  var screen = with_starter()
+  _ = screen.press("/{typed}")
+  expect screen.shown_parts() == shown
+}
+
+test "a twin with no entry comes along" {
+  var screen = with_starter(
+    "礻 | shì | altar, left |\n社 | shè | society | ⿰礻土\n衬 | chèn | lining | ⿰衤寸"
+  )
+  expect tiles_in(screen.press("/altar"), "Parts") == ["礻 altar, left", "衤 (no entry)"]
+  _ = screen.press("{right}\r")
+  expect screen.candidates() == "衬"
+}
+
+test "twins that both match are shown once each" {
+  (typed, shown) = each(("n", "末未女扌"), ("not", "未末"))
+  var screen = Screen(sisters)
+  _ = screen.press("/{typed}")
+  expect screen.shown_parts() == shown
+}
+
+test "a name doesn't bring in a twin that would leave no candidate, or find a part by one" {
+  (typed, shown) = each(("horse", "马"), ("bird", ""))
+  var screen = with_starter()
+  _ = screen.pick("女")
+  _ = screen.press("/{typed}")
+  expect screen.shown_parts() == shown
+}
+
+// Both "tree" and "enclosure" match, and 囗 only stands ahead of 木 when 口 brings it along.
+test "matches keep the order that they have without twins" {
+  var screen = with_starter()
+  expect screen.highlighted("/re") == "木 tree"
+}
+
+// The ticket's rule, apart from the twins that aren't offered.
+fn model_with_twins(listed: Str, offered: Str) -> Text {
+  var shown = ""
+  for part in listed.chars {
+    if not shown.contains("{part}") { shown.push_char(part) }
+    pair = given.words().first_where(word => word.contains("{part}")) else continue
+    twin = pair.replace("{part}", "")
+    if offered.contains(twin) and not shown.contains(twin) { shown.add(twin) }
+  }
+
+  shown
+}
+
+// A file is written once with twins, and once with the samples' letters, which have none.
+const with_pairs: List<Text> = ["口", "木", "日", "囗", "目", "己"]
+
+fn as_twins(text: Str) -> Text {
+  var written = copy text
+  for at, glyph in Glyph.all { written = written.replace(glyph.name, with_pairs[at]) }
+  written
+}
+
+// Each of these is inside the next, so a match may be exact or not. None has a glyph's letter.
+type Name = ink | link | slink
+data Named { parts: samples.Parts, signs: samples.Signs, name: Name? }
+
+// A line may name any glyph as a part, and a glyph with no name has no line.
+fn file_of(entries: [Named; 6]) -> Text {
+  var file = ""
+  for at, entry in entries {
+    name = entry.name else continue
+    line = Line { glyph: Glyph.all[at], parts: entry.parts, signs: entry.signs }
+    file.add("{line.glyph.name} | | {name.name} | {line.parts_field()}\n")
+  }
+
+  file
+}
+
+type Step = add(Name?) | drop_last | move_on
+type Steps = List<Step> where it.size <= 8
+
+test "twins change the palette as the ticket says, but not what a name adds or the picks list" (
+  entries: [Named; 6],
+  steps: Steps,
+) {
+  var plain = Screen(file_of(entries)), screen = Screen(as_twins(file_of(entries)))
+  for step in steps + [Step.drop_last] {
+    offered = as_twins(plain.shown_parts())
+    expect screen.shown_parts() == model_with_twins(offered, offered)
+    for typed in ["", "ink", "link", "slink", "no"] {
+      _ = plain.press("/{typed}")
+      _ = screen.press("/{typed}")
+      expect screen.shown_parts() == model_with_twins(as_twins(plain.shown_parts()), offered)
+      _ = plain.press("\x1b")
+      _ = screen.press("\x1b")
+    }
+
+    keys = match step {
+      :add(name) => "/{name?.name else ""}\r\x1b"
+      :drop_last => "{backspace}"
+      :move_on => "w"
+    }
+
+    _ = plain.press(keys)
+    _ = screen.press(keys)
+    expect screen.picks() == as_twins(plain.picks())
+    expect screen.candidates() == as_twins(plain.candidates())
+  }
 }
