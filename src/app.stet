@@ -6,6 +6,7 @@ import ./linking { Loaded }
 import ./meanings
 import ./problems { Problem }
 import ./search { Pick, Search, is_moved_on }
+import ./twins { are_twins }
 
 pub type App {
   pub readonly search: Search,
@@ -37,6 +38,15 @@ pub type App {
     }
   }
   claim @shown_parts.all_distinct(part => part)
+  // No other part ever stands between twins.
+  claim every first in 0..@shown_parts.size {
+    every second in first + 2..@shown_parts.size {
+      not are_twins(
+        @search.known.characters[@shown_parts[first]].glyph,
+        @search.known.characters[@shown_parts[second]].glyph,
+      )
+    }
+  }
   claim is_cursor(@part_cursor, @shown_parts.size)
   claim is_cursor(@pick_cursor, @search.picks.size)
   claim is_cursor(@candidate_cursor, @search.candidates.size)
@@ -145,6 +155,9 @@ pub fn App.clear_picks(edit self) {
 
 pub fn App.find_parts(edit self, query: Str) {
   claim @query == query and identical(@search, old @search)
+  claim @shown_parts == paired(@search, matches(@search, wanted_by(query)))
+  // Enter adds the best match, and never a twin in its place.
+  claim @highlighted_part() == matches(@search, wanted_by(query)).first()
 
   @shown_parts = with_twins(@search, matches(@search, wanted_by(query)))
   @query = query
@@ -222,13 +235,35 @@ spec fn offered_twin(search: Search, part: Id) -> Id? {
   if search.palette.has(twin) { twin } else { none }
 }
 
+// `shown` has just the parts and their offered twins, once each, and each twin is beside its part.
+spec fn is_paired_up(search: Search, parts: [Id], shown: [Id]) -> Bool {
+  shown.all_distinct(part => part)
+    and (every part: Id {
+      shown.has(part)
+        == (search.palette.has(part)
+          and (parts.has(part) or (offered_twin(search, part) is some(twin) and parts.has(twin))))
+    })
+    and every at in 0..shown.size {
+      if offered_twin(search, shown[at]) is some(twin) {
+        shown.get(at - 1) == twin or shown.get(at + 1) == twin
+      }
+    }
+}
+
 // A twin that the search doesn't offer stays out, since it could lead to an empty list. Only the
 // few parts that have a twin cost a pass over a list.
 fn with_twins(search: Search, parts: [Id]) -> List<Id> {
+  proved require parts.all_distinct(part => part), every part in parts { search.palette.has(part) }
   claim result == paired(search, parts)
+  claim result.first() == parts.first()
+  claim is_paired_up(search, parts, result)
 
   var shown = List<Id>()
-  for part in parts {
+  for at, part in parts {
+    invariant shown == paired(search, parts[..at])
+    invariant shown.first() == parts[..at].first()
+    invariant is_paired_up(search, parts[..at], shown)
+
     if search.known.twin_ids[part] is some(twin) and search.palette.has(twin) {
       if not shown.has(part) { shown.extend([part, twin]) }
     } else {
