@@ -156,6 +156,7 @@ pub fn App.clear_picks(edit self) {
 pub fn App.find_parts(edit self, query: Str) {
   claim @query == query and identical(@search, old @search)
   claim @shown_parts == paired(@search, matches(@search, wanted_by(query)))
+
   // Enter adds the best match, and never a twin in its place.
   claim @highlighted_part() == matches(@search, wanted_by(query)).first()
 

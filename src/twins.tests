@@ -185,9 +185,10 @@ fn as_twins(text: Str) -> Text {
 type Name = ink | link | slink
 data Named { parts: samples.Parts, signs: samples.Signs, name: Name? }
 
-// A line may name any glyph as a part, and a glyph with no name has no line.
-fn file_of(entries: [Named; 6]) -> Text {
-  var file = ""
+// A line may name any glyph as a part, and a glyph with no name has no line. Most random lines
+// are cut as circular, which leaves a short palette unless one character has every glyph.
+fn file_of(entries: [Named; 6], offers_all: Bool) -> Text {
+  var file = if offers_all { "全 | | sum | a b c d e f\n" } else { "" }
   for at, entry in entries {
     name = entry.name else continue
     line = Line { glyph: Glyph.all[at], parts: entry.parts, signs: entry.signs }
@@ -202,9 +203,11 @@ type Steps = List<Step> where it.size <= 8
 
 test "twins change the palette as the ticket says, but not what a name adds or the picks list" (
   entries: [Named; 6],
+  offers_all: Bool,
   steps: Steps,
 ) {
-  var plain = Screen(file_of(entries)), screen = Screen(as_twins(file_of(entries)))
+  file = file_of(entries, offers_all)
+  var plain = Screen(file), screen = Screen(as_twins(file))
   for step in steps + [Step.drop_last] {
     offered = as_twins(plain.shown_parts())
     expect screen.shown_parts() == model_with_twins(offered, offered)
