@@ -58,6 +58,18 @@ play(write("wide.txt", lambda n: [] if n else range(1, COUNT)), [
     ("\r", "Candidates (1)"),
 ])
 
+# The same, but with twins at the two ends of the palette.
+with open("twins.txt", "w", encoding="utf-8") as file:
+    file.write(f"全 | | all | 口 {' '.join(GLYPHS)} 囗\n口 | | mouth |\n")
+    file.writelines(f"{glyph} | | number {n}. |\n" for n, glyph in enumerate(GLYPHS))
+    file.write("囗 | | enclosure |\n")
+play("twins.txt", [
+    ("", "enclosure"),
+    ("/enclosure\x1b[C\r", "Picked (1)"),
+    ("/mouth", "No part by that name"),  # 口 is what was added, and it's there only once.
+    ("\t", "Bksp"),
+])
+
 # Each character is two of the one before, side by side, so the first is left and right in them all.
 play(write("deep_signs.txt", lambda n: [n - 1, n - 1] if n else [], lambda n: "⿰" if n else ""), [
     ("", f"Candidates ({COUNT})"),
