@@ -52,6 +52,15 @@ A part is found only where the lines list it. How far a character breaks down is
 
 Candidates with the smallest breakdown come first, and so do the parts that the most characters use directly.
 
+## Twins
+Some parts are easy to mistake for each other, so the palette shows them side by side. The pairs are fixed, and work both ways, with the starter set or your own file:
+
+口 and 囗, 土 and 士, 日 and 目, 人 and 八, 力 and 刀, 马 and 鸟, 未 and 末, 己 and 已, 礻 and 衤.
+
+A pair stands where the earlier of the two would, with that one first. While you type a name, each match brings its twin along, so `/mouth` shows 口 and then 囗. They're still different parts, and picking 口 doesn't find 困.
+
+Like any tile, a twin is shown only if it's a part of some character, and adding it would leave a candidate. With 女 picked, 马 is there for 妈, but 鸟 isn't.
+
 ## Places
 A new pick has no place. `w` moves it on through left, right, top, bottom, outside, inside and no place again, and passes over any that would leave no candidate. Put two picks of 口 on top, and a candidate needs two there. Each row of the tree gives its known places in the whole character, if it has room.
 
@@ -114,7 +123,9 @@ These take one line's reading as given. Dropping a byte-order mark, telling a bl
 The order of the six places, which side of which pair each one names, and which pick `w` acts on are only tested.
 
 **The screen** ([app.stet](src/app.stet), [view.stet](src/view.stet), [breakdown.stet](src/breakdown.stet))
-- With no name typed, the list behind the Parts pane is the search's palette. With one, it's exactly the parts of that palette that match the name. What counts as a match is only tested.
+- With no name typed, the list behind the Parts pane has exactly the parts of the search's palette. With one, it has exactly the parts of that palette that match the name, or whose twin is in that palette and matches. What counts as a match is only tested.
+- No other part stands between twins in that list, and nothing is in it twice. Its order is that of the palette or the matches, with each twin right after the earlier of its pair. That the nine pairs are the ones above is only tested.
+- When a name is typed, the cursor is on the first match, and never on a twin that was brought along. The order of the matches is only tested.
 - Every tile in the Parts pane is made from a part of the search's palette, and adding the part at the cursor adds just that part.
 - Each of the three cursors is inside its list, unless that's empty.
 - The heading and the tree in Details are made from the candidate at the cursor.
@@ -129,10 +140,11 @@ That no circle survives loading, that each character is stored after its parts, 
 Besides the above: the rest of the lists' order, the order of the problems, the messages, what each key does, the options and exit codes, and how wide characters line up.
 - Loading is compared with a slow model on generated files that mix sound, broken, repeated and circular lines, with and without signs or a starter set. So is the reading of signs, and so are the search's lists and their order, on files of readable lines, as picks are added, dropped and moved on.
 - Until a place is given, generated files give the same lists, in the same order, with their signs and without.
+- Generated files are loaded with twins, and with other glyphs in their place. The two palettes differ just as a model of the twins' rule says, and the same names add the same parts and list the same candidates, in the same order.
 - After random keys and clicks, the four panes are read from the screen and compared with the file, including the tree of whichever row is drawn highlighted, and which parts are green.
 - On generated mixes of wide and narrow characters, at 60 to 129 columns, the borders and columns are checked on an emulated terminal, and the borders again with the list of problems open. A real terminal or font may disagree about a character's width.
 - The reports of unknown parts are compared with a model on generated files of look-alikes.
 - Each of Unicode's invisible characters is tried before, after and in place of a glyph. Names, the order of exact matches, a tree row's marks and a tile's place are tested on generated readings and meanings.
 - Generated parts, whether sound, circular or with no entry, are looked for by their glyphs, their readings, each meaning and "no entry".
-- The built program is run on files of 100,000 characters, with and without signs.
+- The built program is run on files of 100,000 characters, with and without signs, and with twins.
 - The starter set is tested for broken entries, and what each of its parts finds, and where each immediate part is, are compared with lists that were written by eye. Each squeezed form is tested to have its full form. The set's parts, signs, readings and meanings weren't compared with a dictionary.
