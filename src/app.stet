@@ -37,6 +37,9 @@ pub type App {
             and answers_to(@search.known.characters[twin], wanted_by(typed))))
     }
   }
+  claim if @query is some(typed) {
+    @shown_parts == paired(@search, matches(@search, wanted_by(typed)))
+  }
   claim @shown_parts.all_distinct(part => part)
   // No other part ever stands between twins.
   claim every first in 0..@shown_parts.size {
@@ -155,10 +158,10 @@ pub fn App.clear_picks(edit self) {
 
 pub fn App.find_parts(edit self, query: Str) {
   claim @query == query and identical(@search, old @search)
-  claim @shown_parts == paired(@search, matches(@search, wanted_by(query)))
 
   // Enter adds the best match, and never a twin in its place.
   claim @highlighted_part() == matches(@search, wanted_by(query)).first()
+  claim if @highlighted_part() is some(part) { answers_to(@character(part), wanted_by(query)) }
 
   @shown_parts = with_twins(@search, matches(@search, wanted_by(query)))
   @query = query
