@@ -1,0 +1,22 @@
+# Reviews
+
+## 2027-01-06, of bf6f043
+No bug was found.
+
+### What was tried
+All of it ran through the built program, on a terminal.
+- 300 generated files, with twins, circles, repeated lines, unknown parts and signs that fit or don't, with the starter set and without. After each of 25 random steps (add, drop, `w` or a typed name), the palette and the candidates on the screen were compared, in order, with a model written for this review. They always agreed.
+- Files in UTF-16 and GBK, cut inside a character, or joined with a second byte-order mark, and lines with a trailing comment, commas between parts or a Markdown table's bars. Each was reported on its lines. Also a link, a pipe, a folder and a file deleted while in use.
+- Typing and pasting names from other panes, with no match and with an empty palette; clicks and the wheel; 14 picks; a meaning taller than its pane; and resizing from 1 by 1 to 400 by 200. Emoji, Hangul, Hindi and half-width kana were also drawn in tmux.
+- 100,000 characters with long meanings, that file twice over, and one character with 99,000 parts. Loading took under 2 s, and a key about 0.2 s at most.
+
+### For the owner to decide
+Each of these was seen, looks deliberate, and could still mislead a user. They use the starter set.
+
+1. **Naming the wrong twin can find nothing.** Someone who takes the 鸟 in 鸡 for 马 picks 又 and types `/horse`, and is told "No part by that name can be added", though 鸟 is on offer. So is someone who picks 木 and types `/earth` for the 士 in 桔. Should a twin that isn't offered still bring the one that is? Enter would then add a part where today it adds none. This belongs with the first question in NOTES.md.
+2. **A true place can hide a starter character.** 小 on top lists 尖 but not 少 or 炒, and 人 at the bottom lists 众 but not 欠. `w` never offers inside for the 又 in 反. Those lines have one part and no sign, which decides nothing. Should they have signs, such as `⿱小？`?
+3. **Some radical symbols don't count as look-alikes.** For `骑 | qí | ride | ⿰⻢奇`, with U+2EE2, the report is just "骑 has the part ⻢, which has no entry", though 马 is in the palette, and picking 马 doesn't list 骑. ⻔ (U+2ED4) for 门 is the same. That's the confusion which the look-alike report was meant to end, but NFKC doesn't join these. Should they be named too?
+4. **A look-alike with its own line is never reported.** With `⽊ | mù | tree |` and `杰 | jié | hero | ⿱⽊灬`, both with U+2F4A, `--check` prints nothing. The palette has two tiles that read "木 tree", and only one leads to 杰. A file that's all copied from one PDF could be like this.
+5. **A line for a starter character can drop its parts without a word.** `氵 | shuǐ | three drops |`, written just to rename it, takes 水 out of the palette, and `--check` prints nothing. Should blank parts keep the starter's, or be reported?
+6. **Finding takes ü for u.** NOTES.md only says that tone marks are ignored. With `路 | lù | road |`, `露 | lù | dew | ⿱雨路`, `吕 | lǚ | spine | ⿱口口` and `侣 | lǚ | companion | ⿰亻吕`, typing `/lǚ` and Enter adds 路, and not 吕. It's handy that `/nu` finds 女, but should a typed ü come first? `/nv`, as a pinyin keyboard spells it, finds nothing.
+7. **A twin that's a part of nothing isn't shown.** With lines for 未, 末 and `妹 | mèi | sister | ⿰女未`, `/not yet` shows only 未, so someone who is looking at 末 itself gets no hint. This is the second question in NOTES.md.
