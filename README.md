@@ -102,42 +102,50 @@ Text that's copied from a PDF may have a look-alike in place of a character, suc
 
     line 1: 杰 has the part ⽊ (U+2F4A), which has no entry; it isn't 木 (U+6728)
 
+It knows only the look-alikes that Unicode's NFKC form makes equal, once variation selectors are dropped. Some radical symbols aren't among them, so ⻢ (U+2EE2) is reported as having no entry, with no mention of 马.
+
 ## What's proved
-These hold for any file, and after any keys. They're about the program's answers, and don't say that it can't crash.
+These hold for any file, and after any keys. They're about the answers that the program works out, and don't say that it can't crash. Which action each key takes, and how the answers and reports are drawn or printed, are only tested.
 
 **Loading** ([entries.stet](src/entries.stet), [linking.stet](src/linking.stet))
-- The file is cut into lines at each LF, CR LF or CR. Every line that isn't ignored becomes an entry or is reported with its number. A line that can be read is skipped only if an earlier one has the same character. An entry is reported for its signs exactly when they were judged not to fit.
+- Apart from blank lines and comments, every line becomes an entry or is reported with its number. A line ends at LF, CR LF or CR.
+- A line that can be read is skipped only if an earlier one has the same character. An entry is reported for its signs exactly when they were judged not to fit.
 - Each entry is loaded with its own reading, meaning and parts, in order, with their repeats and in the places that its line gave them. It loses a part only if that part is reported as circular on its line.
 - A starter character is loaded whole, unless your file has an entry for it. No character is loaded twice, and one with no entry has no parts.
-- A part in your file is reported as unknown exactly when it has no entry. That report carries a look-alike exactly when one has an entry, and it's the first, with your file before the starter set. Which characters look alike, and the report's words, are only tested.
+- A part in your file is reported as unknown exactly when it has no entry. If any of its look-alikes has an entry, the report names the first, with your file before the starter set. Otherwise it names none.
 
-These take one line's reading as given. Dropping a byte-order mark, telling a blank line or a comment from the rest, cutting a line into its fields, judging whether it's broken, and reading its signs, for whether they fit and where they put each part, are only tested. So is finding the circles: that every line on one is reported, and that no other is called circular.
+Three jobs that these rely on are only tested:
+- Understanding a single line: whether it's blank, a comment or broken, what its fields are, whether its signs fit, and where they put each part. So is dropping a byte-order mark.
+- Finding the circles, so that every line on one is reported, and no other is called circular.
+- Telling which characters look alike.
 
 **Searching** ([search.stet](src/search.stet), [dictionary.stet](src/dictionary.stet))
-- The candidates are exactly the characters with an entry that contain each picked part, at any depth, at least as many times as it was picked. A character contains itself once. For each place that's been given, they also have at least as many of the part that are there, or whose pair is unknown, as were put there. The first sign of a pair on the way down decides it.
-- Those that fit only because a pair is unknown come after the rest.
-- The palette has exactly the parts that would leave at least one candidate if added with no place, and only those can be added. Neither list has anything twice.
-- Adding or dropping a part, or moving it on, never leaves an empty list, and changes no other pick.
+- The candidates are exactly the characters with an entry that contain each picked part, at any depth, at least as many times as it was picked. A character contains itself once.
+- Places narrow that list by count too. If you put two 口 on top, a candidate needs two that are on top, or that may be because the pair is unknown. The first sign of a pair on the way down decides it.
+- Candidates that fit only because a pair is unknown come after the rest.
+- The palette has exactly the parts that would leave at least one candidate if added with no place, and only those can be added. A character counts as a part only if some other character has it.
+- Nothing is listed twice, among the candidates or in the palette.
+- Adding or dropping a part, or moving it on, never leaves you without a candidate, and changes no other pick.
 - Moving a pick on gives it the first later place that leaves a candidate, or no place if there's none.
 
-The order of the six places, which side of which pair each one names, and which pick `w` acts on are only tested.
+That the six places have the right names and order is only tested.
 
 **The screen** ([app.stet](src/app.stet), [view.stet](src/view.stet), [breakdown.stet](src/breakdown.stet))
-- With no name typed, the list behind the Parts pane has exactly the parts of the search's palette. With one, it has exactly the parts of that palette that match the name, or whose twin is in that palette and matches. What counts as a match is only tested.
-- No other part stands between twins in that list, and nothing is in it twice. Its order is that of the palette or the matches, with each twin right after the earlier of its pair. That the nine pairs are the ones above is only tested.
-- When a name is typed, the cursor is on the first match, and never on a twin that was brought along. The order of the matches is only tested.
-- Every tile in the Parts pane is made from a part of the search's palette, and adding the part at the cursor adds just that part.
-- Each of the three cursors is inside its list, unless that's empty.
+- With no name typed, the Parts list has the whole palette, once each. With a name, it has just the palette's parts that match, and their twins if those are in the palette too.
+- No other part stands between twins in that list. Each twin goes right after the earlier of its pair, and the rest keep their order.
+- Typing a name puts the cursor on the first match, and never on a twin that was brought along.
+- Every tile in Parts is a part of the palette, and adding the part at the cursor adds just that part.
+- The cursors in Picked, Parts and Candidates stay inside their lists, unless those are empty.
 - The heading and the tree in Details are made from the candidate at the cursor.
-- In that tree, exactly its character's parts hang from each row, in order, unless an earlier row for that character has them. Each row carries what the signs decide on the way down to it from the whole character. Naming those places is only tested. So is that the parts are listed directly under their row, with the right branch lines.
+- In that tree, each row has exactly its character's parts, in order, unless an earlier row for that character has them. A row's places are those that the signs decide on the way down to it.
 
-These stop at what the view is about to draw. That it's all drawn, in the right words and cells, and that the row at the cursor is the highlighted one, is only tested.
+What counts as a match, the order of the matches, and that the nine pairs are the ones above are only tested. So is that the screen follows these lists: that tiles and rows are all drawn, in order and with the right branch lines, and that the highlighted one is the one at the cursor.
 
 ## What's checked at run time
 That no circle survives loading, that each character is stored after its parts, and that each entry has a name. The program would panic if one failed.
 
 ## What's only tested
-Besides the above: the rest of the lists' order, the order of the problems, the messages, what each key does, the options and exit codes, and how wide characters line up.
+Besides the above: the rest of the lists' order, the order of the problems, the messages, the options and exit codes, and how wide characters line up.
 - Loading is compared with a slow model on generated files that mix sound, broken, repeated and circular lines, with and without signs or a starter set. So is the reading of signs, and so are the search's lists and their order, on files of readable lines, as picks are added, dropped and moved on.
 - Until a place is given, generated files give the same lists, in the same order, with their signs and without.
 - Generated files are loaded with twins, and with other glyphs in their place. The two palettes differ just as a model of the twins' rule says, and the same names add the same parts and list the same candidates, in the same order.
