@@ -53,6 +53,18 @@ test "the first sign decides, and reaches through a line with one part" {
   expect screen.moved_on().0 == "水 water"
 }
 
+test "a part that stands beside unlisted strokes is found in its place" {
+  (part, presses, tile, listed) = each(
+    ("小", 2, "小 small (top)", "少尖炒"),
+    ("人", 4, "人 person (bottom)", "欠众歌"),
+    ("又", 3, "又 again (inside)", "反饭"),
+  )
+  var screen = picking(part)
+  _ = screen.press("w".repeat(presses - 1))
+  expect screen.moved_on() == ("{tile}", "{listed}")
+  expect picking("又").candidates() == "又反对鸡双树饭"
+}
+
 test "a place that's given twice has to be filled twice" {
   var screen = picking("口")
   _ = screen.put(:top)

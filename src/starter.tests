@@ -33,7 +33,7 @@ test "饭 is found by 饣 and the 又 inside its 反" {
     " ├─ 饣 shí food, left (left)",
     " │  └─ 食 shí food (left)",
     " └─ 反 fǎn opposite (right)",
-    "    └─ 又 yòu again (right)",
+    "    └─ 又 yòu again (right, inside)",
     "",
   ]
 }
