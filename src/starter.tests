@@ -136,14 +136,14 @@ table seen_at(place: Place) -> Str {
     """
   :top     => """
     木森杏李 口呆品哭哭器器 田果男思 相想 ⺮箱 雨霜 加架 爫采 十古 士吉 千舌 卜占 夕名多 大奇 可哥
-    艹菜茄苦草苗 占点 禾香 分盆 人众 从坐 宀安字家 日昌晶早星 一下天 小尖 八分 火炎
+    艹菜茄苦草苗 占点 禾香 分盆 人众 从坐 宀安字家 日昌晶早星 一下天 小尖少 八分 火炎
     """
   :bottom  => """
     林森 口杏品品器器古吉舌占名 木呆果架采 子李字 心想思 相箱霜 犬哭 可奇哥 采菜 加茄 灬点 日香昌晶晶
-    古苦 皿盆 从众 土坐 力男 女安 豕家 十早 早草 生星 大天尖 刀分 夕多 田苗 火炎 卜下 一鱼
+    古苦 皿盆 从众 土坐 力男 女安 豕家 十早 早草 生星 大天尖 刀分 夕多 田苗 火炎 卜下 一鱼 人欠
     """
   :outside => "囗困回 门问间闻 丁可"
-  :inside  => "木困 口回问可 日间 耳闻"
+  :inside  => "木困 口回问可 日间 耳闻 又反"
 }
 
 test "every immediate part is in the places that it's seen in, and none is unknown" {
@@ -166,4 +166,22 @@ test "every immediate part is in the places that it's seen in, and none is unkno
 
     expect (place, found.sorted()) == (place, expected.sorted())
   }
+}
+
+// Each immediate part that's judged to have no place, and then its character. Any other would be
+// hidden from someone who says where they see it.
+const filling = "木禾 大犬 十千 人亻 水氵 手扌 食饣 火灬 竹⺮"
+const overlaid = "木本 一本"
+const in_the_middle = "田鱼 犬器 米粥"
+
+test "no part is left without a place by oversight" {
+  characters = linking.load("", file).dictionary.characters
+  unplaced = characters.flat_map(whole => {
+    whole.parts
+      .filter(part => part.placement.known_places().is_empty())
+      .map(part => characters[part.id].glyph + whole.glyph)
+  })
+
+  expect unplaced.sorted()
+    == "{filling} {overlaid} {in_the_middle}".words().map(pair => "{pair}").sorted()
 }
