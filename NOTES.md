@@ -31,7 +31,7 @@
 - The palette has only characters that are a part of some other character. Every entry is a candidate, including forms such as 氵 that never stand alone.
 - A part brings its twin along only if the palette offers that twin with no name typed. Otherwise it stands alone, and a twin that isn't offered brings nothing, even if its name is typed.
 - Twins go by their glyphs as written, whatever their lines say, so a look-alike of 口 isn't 囗's twin.
-- In the starter set a basic part may have another that's in plain sight, as 反 has 又 and 鱼 has 田 and 一. Leftover strokes aren't listed. Every line with several parts has signs, and a line with one part has none.
+- In the starter set a basic part may have another that's in plain sight, as 反 has 又 and 鱼 has 田 and 一. Leftover strokes aren't listed. Every line with parts has signs, unless its one part fills nearly the whole character, as in 禾, 犬, 千 and the squeezed forms.
 - In the starter set a squeezed form has its full form as its only part, so picking 水 also finds 河.
 - Ties in either list go by the order of the lines, with the user's file before the starter set.
 - A circle that runs through the starter set is cut at the user's line. If the user's line for a starter character is skipped, the starter's entry stays.

@@ -1,7 +1,8 @@
 # character | reading | meaning | immediate parts
 #
 # Common simplified characters. The parts describe the printed shape, and not the history.
-# A line with several parts says where they are, by signs such as ⿰, and ？ stands for other strokes.
+# A line says where its parts are, by signs such as ⿰, and ？ stands for other strokes.
+# Only a part that fills nearly the whole character has no sign.
 # The palette calls a part by its meaning, up to the first semicolon.
 
 # Basic parts. A few have another in plain sight, and their leftover strokes aren't listed.
@@ -51,15 +52,15 @@
 丁 | dīng | cube; fourth heavenly stem |
 士 | shì | scholar |
 夕 | xī | evening |
-欠 | qiàn | owe; to lack | 人
+欠 | qiàn | owe; to lack | ⿱？人
 甘 | gān | sweet |
 甲 | jiǎ | armor; first heavenly stem |
 下 | xià | below | ⿱一卜
-少 | shǎo | few | 小
+少 | shǎo | few | ⿱小？
 也 | yě | also |
 乃 | nǎi | thus |
 乞 | qǐ | beg |
-反 | fǎn | opposite | 又
+反 | fǎn | opposite | ⿸？又
 包 | bāo | wrap; bun |
 交 | jiāo | cross; to hand over |
 考 | kǎo | test; to examine |
