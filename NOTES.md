@@ -16,6 +16,7 @@
 9. No other part ever stands between twins in the palette.
 10. Twins make no difference to which part I get if I type a name and press Enter.
 11. Twins make no difference to the candidates that my picks list, or to their order.
+12. Only Tab, Shift-Tab, a click and `/` take me to another pane, whatever else I press, scroll or resize. The one exception is that if Picked has the focus and becomes empty, the focus goes to Parts.
 
 ## Other rules
 - A character contains itself once, so picking 木 lists 木 as well as 林.
@@ -41,6 +42,7 @@
 - Characters are compared as written, so look-alikes are separate characters in the search. Two are look-alikes if they're equal once their variation selectors are dropped and they're put in NFKC.
 - If a part with no entry has a look-alike that has one, the report gives every code point of both, each with at least four upper-case hex digits. Of several look-alikes it names the one on the earliest line, with the user's file before the starter set. One whose line was skipped has no entry, and isn't named.
 - After the picks change, the first candidate is highlighted. The palette's cursor goes to the part that was added, dropped or moved on by `w`, or to the first part if that one isn't offered. With a pick, `w` counts as a change even if it comes round to where it began.
+- A newly highlighted candidate's details start at the top, whichever pane has the focus.
 - Picked grows to three rows, and then scrolls to the pick that was last added or moved on by `w`, which it highlights. Its title gives the count. A tile ends with its pick's place, and the name is cut before the place is.
 - Any part can be found by any of its meanings, and one with no entry by "no entry".
 - Finding a part by name ignores case, tone marks and extra spaces, and lists exact matches first, before twins are brought along. Any one of a part's meanings or readings is an exact match, and readings are separated by spaces, commas, semicolons or slashes. Finding ends when the picks change or the focus leaves the palette.

@@ -48,6 +48,8 @@ Build it with `stet build`, and use a UTF-8 terminal with a Chinese font, 80 by 
 | p | List the problems in your file, if it has any |
 | q | Quit |
 
+Only Tab, Shift-Tab, a click and `/` take you to another pane, except that emptying Picked while you're in it takes you to Parts. Closing the list of problems leaves you where you were.
+
 A part is found only where the lines list it. How far a character breaks down is a judgment: the starter set has 又 in 反 and 木 in 禾, but not 十 in 士 or 口 in 田. To break one down further, give it a line in your file.
 
 Candidates with the smallest breakdown come first, and so do the parts that the most characters use directly.
@@ -150,6 +152,7 @@ Besides the above: the rest of the lists' order, the order of the problems, the 
 - Until a place is given, generated files give the same lists, in the same order, with their signs and without.
 - Generated files are loaded with twins, and with other glyphs in their place. The two palettes differ just as a model of the twins' rule says, and the same names add the same parts and list the same candidates, in the same order.
 - After random keys and clicks, the four panes are read from the screen and compared with the file, including the tree of whichever row is drawn highlighted, and which parts are green.
+- Which pane has the focus is compared with a model after random keys, clicks, turns of the wheel and resizes.
 - On generated mixes of wide and narrow characters, at 60 to 129 columns, the borders and columns are checked on an emulated terminal, and the borders again with the list of problems open. A real terminal or font may disagree about a character's width.
 - The reports of unknown parts are compared with a model on generated files of look-alikes.
 - Each of Unicode's invisible characters is tried before, after and in place of a glyph. Names, the order of exact matches, a tree row's marks and a tile's place are tested on generated readings and meanings.

@@ -52,6 +52,9 @@ pub fn show(edit state: App) {
   if ui.is_pressed(:char('w')) { state.move_last_pick_on() }
   if ui.is_pressed(:char('c')) { state.clear_picks() }
   if ui.is_pressed(:char('q')) { ui.quit() }
+
+  // An empty Picked has no control, and the focus would go back to whichever had it before.
+  if state.search.picks.is_empty() and ui.has_focus("picks") { ui.focus("palette") }
   if state.is_showing_problems { problems_dialog(edit state) }
 }
 
@@ -203,8 +206,9 @@ fn details_panel(state: App) {
     id = state.highlighted_candidate()
       else return ui.text("There are no characters to show.", style: muted)
 
-    // Each candidate is a component, so that it starts scrolled to the top.
-    ui.component("{id}", () => details(state, id))
+    // All the candidates share one list, since a list that's replaced loses the focus.
+    if ui.has_changed("candidate", "{id}") { ui.scroll_to("details", 0) }
+    details(state, id)
   })
 }
 

@@ -48,7 +48,7 @@ test "Backspace drops the last pick, Enter puts it back, and c drops them all" {
 
 test "an earlier pick can be dropped, and the keys go back to the palette after the last" {
   expect picks_after("\r{right}\r{back_tab}\x1b[D\r") == "口"
-  expect picks_after("\r{back_tab}\r{right}\r") == "口"
+  expect picks_after("\r{each(back_tab, "\t\t\t")}\r{right}\r") == "口"
 }
 
 // The rows inside the Details panel of an 80-column screen, without the blank ones.
@@ -176,6 +176,19 @@ test "a tall tree scrolls, and the next one starts at its top" {
   var screen = Screen(samples.tower(40, 1))
   expect details_in(screen.press("\t{end}\t{end}")).last()?.ends_with("level 0") == true
   expect details_in(screen.press("{back_tab}{up}"))[1] == "level 39"
+}
+
+test "a new candidate starts at its top, also while Details has the focus" {
+  var screen = Screen(samples.tower(40, 1))
+  _ = screen.pick("{samples.nth_glyph(30)}")
+  _ = screen.press("\t{end}\t")
+  expect details_in(screen.press(each(down, end)))[1] != "level 40"
+
+  wheel_up_over_candidates = "\x1b[<64;5;16M"
+  frame = screen.press(each("w", wheel_up_over_candidates))
+  meaning = details_in(frame)[1]
+  expect meaning.starts_with("level 3")
+    and highlighted_in(frame, "Candidates")[0].ends_with(meaning)
 }
 
 test "problems are announced and listed, and the rest of the file still works" {
