@@ -118,3 +118,11 @@ test "--check reports signs that don't fit, and a circular piece" {
     """
   expect checked(samples.missigned, ["--no-starter"]) == (1, "{report}\n")
 }
+
+test "--check reports parts that are written in the meaning's field" {
+  report = """
+    line 1: skipped, as its meaning begins with the sign ⿱; the parts go in the fourth field
+    line 2: skipped, as its meaning begins with the sign ⿰; the parts go in the fourth field
+    """
+  expect checked(samples.misplaced, []) == (1, "{report}\n")
+}

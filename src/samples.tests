@@ -24,6 +24,13 @@ pub const missigned = """
   呆 | dāi | dull | ⿳口呆木
   """
 
+// Its first two lines have their parts where the meaning goes. It needs the starter set.
+pub const misplaced = """
+  笼 | lóng | ⿱⺮龙 |
+  林 | lín | ⿰木木 | woods
+  杳 | yǎo | dim, written ⿱木日 | ⿱木日
+  """
+
 pub fn id_of(known: Dictionary, glyph: Str) -> Id {
   known.characters.find_where(character => character.glyph == glyph) else panic("no {glyph}")
 }

@@ -200,6 +200,15 @@ test "problems are announced and listed, and the rest of the file still works" {
   expect screen.press("{right}\r").text().contains("回 huí    return") and screen.picks() == "口"
 }
 
+test "a line with its parts for a meaning leaves the starter's entry, and the next line works" {
+  var screen = Screen(samples.misplaced, starter: starter.file)
+  expect texts_in(screen.pick("木木"), "Candidates")[0] == "林 lín    woods"
+  expect screen.candidates() == "林森"
+  _ = screen.press("c")
+  _ = screen.pick("木日")
+  expect screen.candidates() == "杳香"
+}
+
 test "the last of many problems can be reached, and a sound file has no notice" {
   expect text_after("p{end}", "oops\n".repeat(99)).contains("line 99:")
   expect not text_after("p").contains("roblem")
