@@ -90,6 +90,48 @@ test "a broken line is reported, and its neighbors are kept" {
   }
 }
 
+const twelve_signs = "⿰⿱⿲⿳⿴⿵⿶⿷⿸⿹⿺⿻"
+
+test "a meaning is refused just if the first thing to see in it is one of the twelve signs" {
+  before = each("", "\t\u{3000}", "\u{200b} ", "written ", "; ")
+  after = each("", "木口", " 木 口; apricot")
+  parts = each("", "木 口", "⿱木口", "⿱木", "apricot")
+  for first in "{twelve_signs}\u{2fef}\u{2ffc}\u{2fff}\u{31ef}？木a".chars {
+    file = "杏 | xìng | {before}{first}{after} | {parts}"
+    if twelve_signs.contains("{first}") and before is not "written " | "; " {
+      expect parse(file).entries.is_empty()
+      expect messages(file) == [
+        "line 1: skipped, as its meaning begins with the sign {first}; the parts go in the fourth field",
+      ]
+    } else {
+      expect parse(file).entries.size == 1
+    }
+  }
+}
+
+test "a sign with a variation selector may begin a meaning" {
+  expect messages("杏 | xìng | ⿱\u{fe00} |").is_empty()
+}
+
+test "any other reason that a line can't be read comes before a sign in its meaning" {
+  line = each(
+    "杏 | xìng | MEANING",
+    "杏 | xìng | MEANING | |",
+    "杏子 | xìng | MEANING |",
+    "杏\u{200d} | xìng | MEANING |",
+    "杏 | xìng | MEANING | 木\u{200b}",
+    "杏 | xìng | MEANING | \x1b",
+  )
+  expected = messages(line)
+  expect expected.size == 1 and messages(line.replace("MEANING", "⿱木口")) == expected
+}
+
+test "a line with a sign for a meaning is neither a first line for its character nor a second" {
+  parsed = parse("木 | mù | ⿻十人 |\n{tree}\n木 | mù | ⿻十人 |")
+  expect parsed.entries.map(entry => entry.line) == [2]
+  expect parsed.problems.map(problem => problem.message().contains("the sign ⿻")) == [true, true]
+}
+
 test "bytes that aren't UTF-8 spoil only their own line" {
   gbk: List<u8> = [0xc1, 0xd6]
   file = concat([gbk, " | lin | woods |\n# ", gbk, "\n", tree])
