@@ -38,6 +38,7 @@
 - A circle that runs through the starter set is cut at the user's line. If the user's line for a starter character is skipped, the starter's entry stays.
 - Parts may be written with or without spaces between them, and the wide bar ｜ separates fields too. A line is broken if it has a control character, or if its character or a part is invisible or ends in something invisible, other than a variation selector.
 - The wide semicolon ； separates meanings too. A meaning with nothing visible in it doesn't count, and a line that has no other is broken.
+- A meaning begins with a sign if that's the first thing to see in its field. Any other reason that the line can't be read is reported instead. Like any broken line, it counts as neither a first nor a second line for its character.
 - A line ends with LF, CR LF or CR. A comment with any other kind of line break inside it, such as U+2028, is broken, since it could hide an entry.
 - Characters are compared as written, so look-alikes are separate characters in the search. Two are look-alikes if they're equal once their variation selectors are dropped and they're put in NFKC.
 - If a part with no entry has a look-alike that has one, the report gives every code point of both, each with at least four upper-case hex digits. Of several look-alikes it names the one on the earliest line, with the user's file before the starter set. One whose line was skipped has no entry, and isn't named.

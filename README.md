@@ -96,6 +96,7 @@ The parts may be a plain list, or one sign and then its pieces, as in published 
 
 Each problem is reported with its line number, and the rest of the file still works:
 - A line that can't be read, or a second line for the same character, is skipped.
+- A line whose meaning begins with one of the twelve signs can't be read, since its parts are in the wrong field. A plain list of parts can't be told from a meaning, so `笼 | lóng | ⺮ 龙 |` isn't reported, and has no parts.
 - A circular entry loses the parts that lead back to it, and the others keep their places.
 - An entry whose signs don't fit keeps its parts, and their places are unknown.
 - A part with no line of its own is shown as "(no entry)", and can still be picked.

@@ -180,6 +180,12 @@ fn parse_entry(line: Size, bytes: [u8]) -> Entry {
   if meanings.senses(meaning).is_empty() { fail Fault.no_meaning }
 
   Field { parts, has_misfit_signs } = signs.read_field(glyphs(pieces))
+
+  // This comes last, since any other reason is reported in its place.
+  if meanings.first_visible_glyph(meaning) is some(first) and signs.is_sign(first) {
+    fail Fault.sign_for_meaning(first)
+  }
+
   Entry { line, glyph, reading, meaning, parts, has_misfit_signs }
 }
 

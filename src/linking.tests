@@ -90,7 +90,16 @@ table Layout | bar: Str | space: Str {
   wide       | "｜"     | "\u{3000}"
 }
 
-type Flaw = not_utf8 | control | short | long | two_glyphs | invisible | no_meaning
+type Flaw =
+  | not_utf8
+  | control
+  | short
+  | long
+  | two_glyphs
+  | invisible
+  | no_meaning
+  | sign_for_meaning
+
 type Written = readable(Line, Layout) | broken(Line, Flaw) | comment(Line) | blank
 
 fn Written.bytes(self, number: Int) -> List<u8> {
@@ -112,19 +121,21 @@ fn Flaw.spoil(self, take fields: List<Text>) -> List<u8> {
     :two_glyphs => fields[0].add("x")
     :invisible => fields[3].add(" \u{200b}")
     :no_meaning => fields[2] = " "
+    :sign_for_meaning => fields[2].insert(0, "⿱")
   }
 
   concat([fields.join("|")])
 }
 
 table fault_for(flaw: Flaw) -> Fault {
-  :not_utf8   => :not_utf8
-  :control    => :control_character
-  :short      => :field_count(3)
-  :long       => :field_count(5)
-  :two_glyphs => :not_one_character
-  :invisible  => :invisible_character
-  :no_meaning => :no_meaning
+  :not_utf8         => :not_utf8
+  :control          => :control_character
+  :short            => :field_count(3)
+  :long             => :field_count(5)
+  :two_glyphs       => :not_one_character
+  :invisible        => :invisible_character
+  :no_meaning       => :no_meaning
+  :sign_for_meaning => :sign_for_meaning("⿱")
 }
 
 // The number of the line that counts for this glyph.

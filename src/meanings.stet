@@ -9,6 +9,10 @@ pub fn senses(meaning: Str) -> List<Str> {
     .filter(sense => sense.chars.any(is_visible))
 }
 
+pub fn first_visible_glyph(meaning: Str) -> Str? {
+  unicode.graphemes(meaning).first_where(glyph => glyph.chars.any(is_visible))
+}
+
 fn is_visible(char: Char) -> Bool {
   not char.is_space() and not unicode.is_default_ignorable(char)
 }

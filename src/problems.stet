@@ -9,6 +9,7 @@ pub type Fault =
   | not_one_character
   | invisible_character
   | no_meaning
+  | sign_for_meaning(sign: Text)
   | duplicate(glyph: Text, first_line: Size)
   | misfit_signs(glyph: Text)
   | unknown_part(glyph: Text, part: Text, look_alike: Text?)
@@ -24,6 +25,8 @@ fn Fault.message(self) -> Text {
     :not_one_character => "skipped, as its first field isn't one character"
     :invisible_character => "skipped, as its character or its parts have something invisible"
     :no_meaning => "skipped, as it has no meaning"
+    :sign_for_meaning(sign) =>
+      "skipped, as its meaning begins with the sign {sign}; the parts go in the fourth field"
     :duplicate(glyph, first_line) => "skipped, as {glyph} is already on line {first_line}"
     :misfit_signs(glyph) =>
       "{glyph} has signs that don't fit its parts, so their places are unknown"

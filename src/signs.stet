@@ -28,7 +28,7 @@ table pieces_of(glyph: Str) -> List<Placement> {
   else => []
 }
 
-fn is_sign(glyph: Str) -> Bool { not pieces_of(glyph).is_empty() }
+pub fn is_sign(glyph: Str) -> Bool { not pieces_of(glyph).is_empty() }
 
 // A question mark stands for strokes that aren't listed.
 fn is_part(glyph: Str) -> Bool { not is_sign(glyph) and glyph is not "？" | "?" }
