@@ -17,6 +17,8 @@
 10. Twins make no difference to which part I get if I type a name and press Enter.
 11. Twins make no difference to the candidates that my picks list, or to their order.
 12. Only Tab, Shift-Tab, a click and `/` take me to another pane, whatever else I press, scroll or resize. The one exception is that if Picked has the focus and becomes empty, the focus goes to Parts.
+13. If I type an offered part's reading with its tone mark and press Enter, I get a part with that very reading.
+14. For a name with no tone mark and no ü, the readings' marks make no difference to which parts are found, or to their order.
 
 ## Other rules
 - A character contains itself once, so picking 木 lists 木 as well as 林.
@@ -46,7 +48,8 @@
 - A newly highlighted candidate's details start at the top, whichever pane has the focus.
 - Picked grows to three rows, and then scrolls to the pick that was last added or moved on by `w`, which it highlights. Its title gives the count. A tile ends with its pick's place, and the name is cut before the place is.
 - Any part can be found by any of its meanings, and one with no entry by "no entry".
-- Finding a part by name ignores case, tone marks and extra spaces, and lists exact matches first, before twins are brought along. Any one of a part's meanings or readings is an exact match, and readings are separated by spaces, commas, semicolons or slashes. Finding ends when the picks change or the focus leaves the palette.
+- Which parts a name matches doesn't depend on case, accents or extra spaces. The matches are put in order before twins are brought along. Any one of a part's meanings or readings is an exact match, and readings are separated by spaces, commas, semicolons or slashes. Finding ends when the picks change or the focus leaves the palette.
+- The tone marks are pinyin's four, on any letter. Typed marks favor only a reading, and never a meaning or a glyph. Case doesn't matter, nor whether an accent is a separate code point.
 - The tree and the tiles show just the picked parts in green, wherever they are. A pick's place is green with its tile, and a row's places aren't. A compound part that recurs is expanded once, and marked "(as above)" after that. A long reading or name is cut to leave room for that mark and for "(circular)". A row that's too deep to indent begins with its depth.
 - A tree row's places come after its name, which may be "(no entry)", and ahead of its other marks. A row that's short of room loses all its places before anything is cut.
 - With a pick, the hints offer `w` and still fit in 80 columns, except while a name is typed, when it's a letter.

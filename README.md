@@ -54,6 +54,8 @@ A part is found only where the lines list it. How far a character breaks down is
 
 Candidates with the smallest breakdown come first, and so do the parts that the most characters use directly.
 
+A name finds the same parts with or without its marks, and exact matches come first. Type a tone mark to put those with that very reading ahead of the rest, so that `/shì` and Enter add 士 and not 十 (shí). A ü with no tone mark does the same for that reading in any tone.
+
 ## Twins
 Some parts are easy to mistake for each other, so the palette shows them side by side. The pairs are fixed, and work both ways, with the starter set or your own file:
 
@@ -158,5 +160,6 @@ Besides the above: the rest of the lists' order, the order of the problems, the 
 - The reports of unknown parts are compared with a model on generated files of look-alikes.
 - Each of Unicode's invisible characters is tried before, after and in place of a glyph. Names, the order of exact matches, a tree row's marks and a tile's place are tested on generated readings and meanings.
 - Generated parts, whether sound, circular or with no entry, are looked for by their glyphs, their readings, each meaning and "no entry".
+- The order of matches for a reading, in every tone and with u or ü, is compared with a model on generated files. Each starter part's reading is tested to add a part with that very reading.
 - The built program is run on files of 100,000 characters, with and without signs, and with twins.
 - The starter set is tested for broken entries, and what each of its parts finds, and where each immediate part is, are compared with lists that were written by eye. Each squeezed form is tested to have its full form. The set's parts, signs, readings and meanings weren't compared with a dictionary.

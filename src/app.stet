@@ -5,6 +5,7 @@ import ./dictionary { Character, Id }
 import ./linking { Loaded }
 import ./meanings
 import ./problems { Problem }
+import ./readings { Marks }
 import ./search { Pick, Search, is_moved_on }
 import ./twins { are_twins }
 
@@ -37,9 +38,7 @@ pub type App {
             and answers_to(@search.known.characters[twin], wanted_by(typed))))
     }
   }
-  claim if @query is some(typed) {
-    @shown_parts == paired(@search, matches(@search, wanted_by(typed)))
-  }
+  claim if @query is some(typed) { @shown_parts == paired(@search, matches(@search, typed)) }
   claim @shown_parts.all_distinct(part => part)
   // No other part ever stands between twins.
   claim every first in 0..@shown_parts.size {
@@ -160,24 +159,35 @@ pub fn App.find_parts(edit self, query: Str) {
   claim @query == query and identical(@search, old @search)
 
   // Enter adds the best match, and never a twin in its place.
-  claim @highlighted_part() == matches(@search, wanted_by(query)).first()
+  claim @highlighted_part() == matches(@search, query).first()
   claim if @highlighted_part() is some(part) { answers_to(@character(part), wanted_by(query)) }
 
-  @shown_parts = with_twins(@search, matches(@search, wanted_by(query)))
+  @shown_parts = with_twins(@search, matches(@search, query))
   @query = query
   @part_cursor = 0
 }
 
 // The offered parts whose glyph, reading or meaning has this text, whatever its case and tone
-// marks. Exact matches come first, so that "ear" finds 耳 before 心, the heart.
-fn matches(search: Search, wanted: Str) -> List<Id> {
+// marks, with the best first.
+fn matches(search: Search, query: Str) -> List<Id> {
+  wanted = wanted_by(query)
+  marks = readings.marks_of(spaced(query))
   search.palette
     .filter(id => answers_to(search.known.characters[id], wanted))
-    .sorted_by(id => wanted.is_empty() or not is_called(search.known.characters[id], wanted))
+    .sorted_by(id => rank(search.known.characters[id], wanted, marks))
 }
 
-// It's spaced as the file's fields are.
-fn wanted_by(query: Str) -> Text { text_search.fold(unicode.words(query).join(" ")) }
+// Exact matches come first, so that "ear" finds 耳 before 心, the heart. Among them the marks
+// decide, so that "shì" finds 士 before 十, which is shí.
+fn rank(part: Character, wanted: Str, marks: Marks) -> Int {
+  if wanted.is_empty() or not is_called(part, wanted) { return 2 }
+  if marks.ask_for(part.reading) { 0 } else { 1 }
+}
+
+// As the file's fields are.
+fn spaced(query: Str) -> Text { unicode.words(query).join(" ") }
+
+fn wanted_by(query: Str) -> Text { text_search.fold(spaced(query)) }
 
 fn answers_to(part: Character, wanted: Str) -> Bool {
   labels(part).any(label => label.contains(wanted))
@@ -187,13 +197,10 @@ fn answers_to(part: Character, wanted: Str) -> Bool {
 fn is_called(part: Character, wanted: Str) -> Bool {
   [glyph, reading, meaning] = labels(part)
   wanted == glyph
-    or wanted == reading
     or wanted == meaning
-    or unicode.split_where(reading, separates_readings).has(wanted)
+    or readings.has(reading, wanted)
     or meanings.senses(meaning).has(wanted)
 }
-
-fn separates_readings(char: Char) -> Bool { char is ' ' | ',' | ';' | '/' | '，' | '；' | '、' }
 
 fn labels(part: Character) -> [Text; 3] {
   meaning = if part.status is :undefined { part.name() } else { part.meaning[..] }
