@@ -117,6 +117,34 @@ test "where there's no room for both, a row keeps its glyph and cuts its marks" 
   expect details_in(screen.press("\t{end}")).last() == "└─ 可 (circu…"
 }
 
+test "a row with no room for its marks is too deep to indent" {
+  file = """
+    A | | a | ZB
+    B | | b | C
+    C | | c | D
+    D | | d | E
+    E | | e | F
+    F | | f | G
+    G | | g | Z
+    Z | | z | Z木
+    """
+  var screen = Screen(file, (80, 40), starter.file)
+  frame = screen.pick("ZZ")
+  expect screen.candidates() == "A"
+  expect details_in(frame)[2..] == [
+    "A  a",
+    "├─ Z  z (circular)",
+    "│  └─ 木 mù tree",
+    "└─ B  b",
+    "   └─ C  c",
+    "      └─ D  d",
+    "         └─ E  e",
+    "            └─ F  f",
+    "               └─ G  g",
+    "[7]             └─ Z  (circular) (as above)",
+  ]
+}
+
 // The tree of a character in this file or the starter set.
 fn tree_of(glyph: Str, file: Str = "") -> List<Text> {
   var screen = Screen(file, (80, 30), starter.file)
