@@ -145,6 +145,42 @@ test "a row with no room for its marks is too deep to indent" {
   ]
 }
 
+test "from 80 columns up, every row's marks are whole, and its lines give way only if they must" (
+  shape: Shape,
+  is_circular: Bool,
+  name: u8,
+  levels: u8,
+  extra_columns: u8,
+) {
+  // The shape is a part at every level, and the tallest of these trees scroll.
+  height = 1 + levels % 16
+  own_part = if is_circular { shape.glyph } else { "" }
+  var file = "{shape.glyph} | | n{"宽".repeat(name % 20)} | 口 {own_part}\n"
+  for level in 0..height {
+    below = if level == 0 { "" } else { "{samples.nth_glyph(level - 1)}" }
+    file.add("{samples.nth_glyph(level)} | | level | {shape.glyph} {below}\n")
+  }
+
+  var screen = Screen(file, (each(80, 81 + extra_columns % 20), 40))
+  frame = screen.press("\t{end}\t{end}")
+  root = screen.state.highlighted_candidate() else panic("the file has entries")
+  tree = breakdown.rows(screen.state.search.known.value, root)
+  width = panel_in(frame, "Details")[0].size - 2
+  drawn = details_in(frame).last_items(tree.size)
+  for index, row in drawn {
+    at = tree.size - drawn.size + index
+    glyph = screen.state.character(tree[at].id).glyph
+    var marks = ""
+    if glyph == shape.glyph and is_circular { marks.add(" (circular)") }
+    if glyph == shape.glyph and at > 1 { marks.add(" (as above)") }
+    expect row.contains(glyph) and row.ends_with(marks)
+
+    usual = breakdown.branches(tree, at, width / 2) + unicode.pad_end(glyph, 2)
+    is_roomy = unicode.display_width(usual + marks) < width
+    expect row.starts_with(if is_roomy { usual } else { "[{tree[at].depth}] " })
+  }
+}
+
 // The tree of a character in this file or the starter set.
 fn tree_of(glyph: Str, file: Str = "") -> List<Text> {
   var screen = Screen(file, (80, 30), starter.file)
