@@ -50,7 +50,7 @@
 - Any part can be found by any of its meanings, and one with no entry by "no entry".
 - Which parts a name matches doesn't depend on case, accents or extra spaces. The matches are put in order before twins are brought along. Any one of a part's meanings or readings is an exact match, and readings are separated by spaces, commas, semicolons or slashes. Finding ends when the picks change or the focus leaves the palette.
 - The tone marks are pinyin's four, on any letter. Typed marks favor only a reading, and never a meaning or a glyph. Case doesn't matter, nor whether an accent is a separate code point.
-- The tree and the tiles show just the picked parts in green, wherever they are. A pick's place is green with its tile, and a row's places aren't. A compound part that recurs is expanded once, and marked "(as above)" after that. A long reading or name is cut to leave room for that mark and for "(circular)". A row that's too deep to indent begins with its depth.
+- The tree and the tiles show just the picked parts in green, wherever they are. A pick's place is green with its tile, and a row's places aren't. A compound part that recurs is expanded once, and marked "(as above)" after that. A long reading or name is cut to leave room for that mark and for "(circular)". A row that's too deep to indent begins with its depth, and so does one whose lines would leave no room for its marks. Marks are cut only if they don't fit beside just the depth and the glyph, which takes a screen under 80 columns or a glyph over a dozen columns wide. Such a row keeps its usual lines.
 - A tree row's places come after its name, which may be "(no entry)", and ahead of its other marks. A row that's short of room loses all its places before anything is cut.
 - With a pick, the hints offer `w` and still fit in 80 columns, except while a name is typed, when it's a letter.
 - Among the candidates, readings get as many columns as the widest one that's loaded, from 6 to 12. A longer reading is cut with an ellipsis, as is a glyph wider than two columns in any list. The details aren't cut to those widths.

@@ -217,7 +217,7 @@ fn details(state: App, id: Id) {
   tree = breakdown.rows(state.search.known.value, id)
   ui.with_size((width, _) => ui.scroll_list("details", tree.size, at => {
     if at == 0 { heading(state.character(id)) }
-    tree_row(state, tree[at], breakdown.branches(tree, at, width / 2), width - scrollbar_width)
+    tree_row(state, tree, at, width)
   }))
 }
 
@@ -232,10 +232,11 @@ fn heading(character: Character) {
 
 // The reading and the name get the room that's left, so that they can't push the marks out of
 // sight. The places get what's left after that, and are shown whole or not at all.
-fn tree_row(state: App, row: breakdown.Row, branches: Str, width: Int) {
+fn tree_row(state: App, tree: [breakdown.Row], at: Size, width: Size) {
+  row = tree[at]
   part = state.character(row.id)
   style = if state.search.has_picked(row.id) { picked } else { Style {} }
-  start: List<Run> = [Run { text: branches, style: muted }, Run { text: glyph_cell(part), style }]
+  glyph = Run { text: glyph_cell(part), style }
 
   var words = List<Run>(), marks = List<Run>()
   if not part.reading.is_empty() { words.push(Run { text: " {part.reading}", style: pinyin }) }
@@ -243,7 +244,10 @@ fn tree_row(state: App, row: breakdown.Row, branches: Str, width: Int) {
   if part.status is :circular { marks.push(Run { text: " (circular)", style: warning }) }
   if row.is_repeat { marks.push(Run { text: " (as above)", style: muted }) }
 
-  room = max(width - width_of(start) - width_of(marks), 0)
+  spare = width - scrollbar_width - width_of([glyph]) - width_of(marks)
+  branches = branches_within(tree, at, width / 2, spare)
+  start: List<Run> = [Run { text: branches, style: muted }, glyph]
+  room = max(spare - unicode.display_width(branches), 0)
   location = Run { text: place_mark(row.placement.known_places()), style: muted }
   if width_of(words) + width_of([location]) <= room { words.push(location) }
   ui.row(() => {
@@ -251,6 +255,17 @@ fn tree_row(state: App, row: breakdown.Row, branches: Str, width: Int) {
     ui.styled_text(words, wraps: false, width: :at_most(room))
     ui.styled_text(marks, wraps: false)
   })
+}
+
+// A row whose lines would cut its marks is too deep to indent. If there's no room for its depth
+// either, the marks are cut anyway, so it keeps its usual lines.
+fn branches_within(tree: [breakdown.Row], at: Size, usual_width: Size, spare: Int) -> Text {
+  if 0 <= spare < usual_width {
+    shortened = breakdown.branches(tree, at, spare)
+    if unicode.display_width(shortened) <= spare { return shortened }
+  }
+
+  breakdown.branches(tree, at, usual_width)
 }
 
 fn place_mark(named: [Place]) -> Text {
