@@ -1,8 +1,7 @@
 # Notes
 
 ## Open questions about the spec
-- Should a twin be shown when adding it would leave no candidate? The ticket for twins has every part bring its twin along, but rule 3 and SPEC.md forbid such a tile, and they win. With 女 picked, 马 is offered for 妈, and 鸟 isn't.
-- Should a twin be shown when it has an entry, but is a part of no other character? For now it isn't, as with any such character. It's still a candidate.
+None.
 
 ## Rules that must always hold
 1. If the lines give my character the parts that I picked, it's in the list, however deeply they're nested. Only a part that's reported as circular is left out. Giving a place never hides a character whose lines put the part there, however deeply, or leave its place unknown.

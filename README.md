@@ -35,6 +35,8 @@ Build it with `stet build`, and use a UTF-8 terminal with a Chinese font, 80 by 
     tmp/main mine.txt --no-starter    # your file alone
     tmp/main mine.txt --check         # list its problems, and exit with 1 if it has any
 
+Only `--check` works with standard input redirected, since the screen reads its keys from there.
+
 | Key | What it does |
 |-|-|
 | Arrows, Page Up, Page Down, Home, End | Move within a pane |
@@ -85,6 +87,8 @@ It's UTF-8 text, with a line for each character. [src/starter.txt](src/starter.t
 
 Lines can be in any order. The reading and the parts may be blank. List a part as many times as it occurs. The palette calls a part by its first meaning, so put a semicolon between meanings.
 
+Your line for a starter character replaces its parts too, so list them again if you only want to rename it.
+
 The parts may be a plain list, or one sign and then its pieces, as in published breakdowns. A piece is a part, or another sign with its pieces, so 品 is `⿱口⿰口口`. Spaces are optional. `？` or `?` is a piece that stands for unlisted strokes, as in `⿸？口` for 右. Neither it nor a sign is ever a part.
 
 | Sign | Its pieces |
@@ -107,7 +111,7 @@ Text that's copied from a PDF may have a look-alike in place of a character, suc
 
     line 1: 杰 has the part ⽊ (U+2F4A), which has no entry; it isn't 木 (U+6728)
 
-It knows only the look-alikes that Unicode's NFKC form makes equal, once variation selectors are dropped. Some radical symbols aren't among them, so ⻢ (U+2EE2) is reported as having no entry, with no mention of 马.
+It knows only the look-alikes that Unicode's NFKC form makes equal, once variation selectors are dropped. Some radical symbols aren't among them, so ⻢ (U+2EE2) is reported as having no entry, with no mention of 马. A look-alike that has a line of its own isn't reported.
 
 ## What's proved
 These hold for any file, and after any keys. They're about the answers that the program works out, and don't say that it can't crash. Which action each key takes, and how the answers and reports are drawn or printed, are only tested.

@@ -1,4 +1,5 @@
 # Reviews
+The owner has settled every question in the reviews of bf6f043 and 8ced852, and their one bug is fixed. README.md and NOTES.md say what holds today.
 
 ## 2027-01-06, of bf6f043
 No bug was found.
