@@ -143,12 +143,13 @@ That the six places have the right names and order is only tested.
 - With no name typed, the Parts list has the whole palette, once each. With a name, it has just the palette's parts that match, and their twins if those are in the palette too.
 - No other part stands between twins in that list. Each twin goes right after the earlier of its pair, and the rest keep their order.
 - Typing a name puts the cursor on the first match, and never on a twin that was brought along.
+- If any match has a reading that the name's marks ask for, the first match has one too.
 - Every tile in Parts is a part of the palette, and adding the part at the cursor adds just that part.
 - The cursors in Picked, Parts and Candidates stay inside their lists, unless those are empty.
 - The heading and the tree in Details are made from the candidate at the cursor.
 - In that tree, each row has exactly its character's parts, in order, unless an earlier row for that character has them. A row's places are those that the signs decide on the way down to it.
 
-What counts as a match, the order of the matches, and that the nine pairs are the ones above are only tested. So is that the screen follows these lists: that tiles and rows are all drawn, in order and with the right branch lines, and that the highlighted one is the one at the cursor.
+What counts as a match, which readings a tone mark or a ü asks for, the rest of the matches' order, and that the nine pairs are the ones above are only tested. So is that the screen follows these lists: that tiles and rows are all drawn, in order and with the right branch lines, and that the highlighted one is the one at the cursor.
 
 ## What's checked at run time
 That no circle survives loading, that each character is stored after its parts, and that each entry has a name. The program would panic if one failed.

@@ -162,6 +162,14 @@ pub fn App.find_parts(edit self, query: Str) {
   claim @highlighted_part() == matches(@search, query).first()
   claim if @highlighted_part() is some(part) { answers_to(@character(part), wanted_by(query)) }
 
+  // If any match has the reading that the typed marks ask for, so has the part that's added.
+  spec marks = readings.marks_of(spaced(query))
+  claim every id in @search.palette {
+    if answers_to(@character(id), wanted_by(query)) and marks.ask_for(@character(id).reading) {
+      @highlighted_part() is some(part) and marks.ask_for(@character(part).reading)
+    }
+  }
+
   @shown_parts = with_twins(@search, matches(@search, query))
   @query = query
   @part_cursor = 0
@@ -170,6 +178,17 @@ pub fn App.find_parts(edit self, query: Str) {
 // The offered parts whose glyph, reading or meaning has this text, whatever its case and tone
 // marks, with the best first.
 fn matches(search: Search, query: Str) -> List<Id> {
+  claim result.all_distinct(id => id)
+  claim every id: Id {
+    result.has(id)
+      == (search.palette.has(id) and answers_to(search.known.characters[id], wanted_by(query)))
+  }
+
+  claim every id in result {
+    rank(search.known.characters[result[0]], wanted_by(query), readings.marks_of(spaced(query)))
+      <= rank(search.known.characters[id], wanted_by(query), readings.marks_of(spaced(query)))
+  }
+
   wanted = wanted_by(query)
   marks = readings.marks_of(spaced(query))
   search.palette
@@ -180,8 +199,10 @@ fn matches(search: Search, query: Str) -> List<Id> {
 // Exact matches come first, so that "ear" finds 耳 before 心, the heart. Among them the marks
 // decide, so that "shì" finds 士 before 十, which is shí.
 fn rank(part: Character, wanted: Str, marks: Marks) -> Int {
-  if wanted.is_empty() or not is_called(part, wanted) { return 2 }
-  if marks.ask_for(part.reading) { 0 } else { 1 }
+  claim result >= 0 and (result == 0) == marks.ask_for(part.reading)
+
+  if marks.ask_for(part.reading) { return 0 }
+  if not wanted.is_empty() and is_called(part, wanted) { 1 } else { 2 }
 }
 
 // As the file's fields are.

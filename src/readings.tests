@@ -110,10 +110,15 @@ test "marks count in a reading of several words, however it's spaced, and on any
     乙 | qiān wǎ | two |
     丙 | ńg, ḿ | three |
     丁 | ǹg, m\u{300} | four |
-    全 | | all | 甲乙丙丁
+    戊 | \u{300} | five |
+    全 | | all | 甲乙丙丁戊
     """
-  (typed, part) =
-    each((" qiān\u{3000} wǎ ", "乙"), ("\x1b[200~ǹg\n\x1b[201~", "丁"), ("m\u{300}", "丁"))
+  (typed, part) = each(
+    (" qiān\u{3000} wǎ ", "乙"),
+    ("\x1b[200~ǹg\n\x1b[201~", "丁"),
+    ("m\u{300}", "丁"),
+    ("\u{300}", "戊"),
+  )
   var screen = Screen(file)
   _ = screen.press("/{typed}\r")
   expect screen.picks() == part
