@@ -70,6 +70,19 @@ play("twins.txt", [
     ("\t", "Bksp"),
 ])
 
+# Every part is an exact match, and only the last has the marks that are typed.
+with open("tones.txt", "w", encoding="utf-8") as file:
+    file.write(f"全 | | all | {' '.join(GLYPHS)} 吕\n")
+    file.writelines(f"{glyph} | lù, lǜ | number {n}. |\n" for n, glyph in enumerate(GLYPHS))
+    file.write("吕 | lǚ | spine; backbone |\n")
+play("tones.txt", [("", f"Parts ({COUNT + 1})"), ("/lǚ\r", "backbone")])
+
+# Every line has its parts where its meaning goes.
+with open("misplaced.txt", "w", encoding="utf-8") as file:
+    file.writelines(f"{glyph} | | ⿰木木 |\n" for glyph in GLYPHS)
+check = subprocess.run([PROGRAM, "--check", "misplaced.txt"], capture_output=True, timeout=60)
+assert check.returncode == 1 and check.stdout.count(b"begins with the sign") == COUNT
+
 # Each character is two of the one before, side by side, so the first is left and right in them all.
 play(write("deep_signs.txt", lambda n: [n - 1, n - 1] if n else [], lambda n: "⿰" if n else ""), [
     ("", f"Candidates ({COUNT})"),
