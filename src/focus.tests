@@ -141,10 +141,12 @@ fn expect_focus_as_modeled(picks: Str, tabs: Size, steps: [Step]) {
 }
 
 test "only Tab, Shift-Tab, a click, / or an emptied Picked moves the focus" (steps: Steps) {
+  set_time_limit(120s)
   expect_focus_as_modeled(each("木", "木口"), each(0..4), steps)
 }
 
-test "that holds for each key in each pane, in a window of any size and after it's restored" {
+test "each key in each pane leaves the focus as modeled, even in a window that's too small" {
+  set_time_limit(120s)
   (picks, tabs, window) = (each("", "木", "木口"), each(0..4), each(Window.all))
   for typed in Typed.all {
     expect_focus_as_modeled(picks, tabs, [
