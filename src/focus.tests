@@ -1,14 +1,12 @@
 // Which pane gets the keys.
 import extra/tui { MouseAction, MouseEvent }
+import ./keys {
+  back_tab, backspace, delete, down, end, enter, escape, home, left, page_down, page_up, pasted,
+  right, tab, up, wheel_down_over_candidates,
+}
 import ./samples { orchard }
 import ./screens { Screen, tiles_in }
 import ./starter
-
-const home = "\x1b[H"
-const delete = "\x1b[3~"
-const back_tab = "\x1b[Z"
-const backspace = "\x7f"
-const wheel_down_over_candidates = "\x1b[<65;5;16M"
 
 fn Screen.focus(self) -> Text? { @session.focused_name() }
 
@@ -30,13 +28,13 @@ test "Details keeps the focus when another candidate is highlighted" {
 test "Parts gets the focus when Picked is emptied, however I got there" {
   var screen = Screen("", starter: starter.file)
   _ = screen.pick("木")
-  _ = screen.press(each("\t\t\t", back_tab))
-  key = each("\r", " ", delete, backspace, "c")
+  _ = screen.press(each("{tab}{tab}{tab}", back_tab))
+  key = each(enter, " ", delete, backspace, "c")
   _ = screen.press(key)
   expect screen.picks() == "" and screen.focus() == "palette"
 
   // After c, the cursor is on the first part.
-  _ = screen.press("\r")
+  _ = screen.press(enter)
   expect screen.picks() == if key == "c" { "口" } else { "木" }
 }
 
@@ -49,27 +47,27 @@ table Pane   | title: Str {
 }
 
 table Typed | keys: Str {
-  tab       | "\t"
-  back_tab  | "\x1b[Z"
+  tab       | tab
+  back_tab  | back_tab
   find      | "/"
-  enter     | "\r"
+  enter     | enter
   space     | " "
-  delete    | "\x1b[3~"
-  backspace | "\x7f"
+  delete    | delete
+  backspace | backspace
   clear     | "c"
   place     | "w"
   problems  | "p"
-  escape    | "\x1b"
+  escape    | escape
   letter    | "z"
-  paste     | "\x1b[200~/\t\x1b[201~"
-  up        | "\x1b[A"
-  down      | "\x1b[B"
-  right     | "\x1b[C"
-  left      | "\x1b[D"
-  home      | "\x1b[H"
-  end       | "\x1b[F"
-  page_up   | "\x1b[5~"
-  page_down | "\x1b[6~"
+  paste     | pasted("/\t")
+  up        | up
+  down      | down
+  right     | right
+  left      | left
+  home      | home
+  end       | end
+  page_up   | page_up
+  page_down | page_down
 }
 
 table Window | size: (Int, Int) {

@@ -1,14 +1,10 @@
 // Giving a pick a place, as it's done on the screen.
 import extra/term_ui as ui
 import extra/tui { Frame }
+import ./keys { back_tab, backspace, down, enter, escape, home, left, tab }
 import ./samples { missigned, orchard, published }
 import ./screens { Screen, green_in, highlighted_in, texts_in, tiles_in }
 import ./starter
-
-const left = "\x1b[D"
-const down = "\x1b[B"
-const home = "\x1b[H"
-const back_tab = "\x1b[Z"
 
 fn picking(parts: Str, file: Str = "") -> Screen {
   var screen = Screen(file, starter: starter.file)
@@ -118,42 +114,43 @@ test "signs that don't fit leave places unknown, and a cut leaves them as they w
 
 test "outside Picked w acts on the last pick, wherever Picked's cursor was left" {
   var screen = picking("木口")
-  frame = screen.press("{back_tab}{left}\t{each("", "\t", "\t\t")}w")
+  frame = screen.press("{back_tab}{left}{tab}{each("", tab, "{tab}{tab}")}w")
   expect tiles_in(frame, "Picked") == ["木 tree", "口 mouth (right)"]
 }
 
 test "w is a change of picks like any other" {
   var screen = picking("口")
-  frame = screen.press("{home}{down}\t{down}{down}w")
+  frame = screen.press("{home}{down}{tab}{down}{down}w")
   expect highlighted_in(frame, "Candidates") == [texts_in(frame, "Candidates")[0]]
   expect ui.highlighted_text(screen.press(back_tab)).trim() == "口 mouth"
 
   // A dropped pick comes back with no place, and the others keep theirs.
-  expect tiles_in(screen.press("\rw\x7f\r"), "Picked") == ["口 mouth (left)", "口 mouth"]
+  expect tiles_in(screen.press("{enter}w{backspace}{enter}"), "Picked")
+    == ["口 mouth (left)", "口 mouth"]
 }
 
 test "w does nothing with no picks, in a name, or behind the list of problems" {
   var screen = Screen("oops\n{orchard}")
-  before = screen.press("{down}\t{down}")
+  before = screen.press("{down}{tab}{down}")
   expect screen.press("w").runs() == before.runs()
 
   _ = screen.pick("木")
   expect screen.press("/w").text().contains("matching: w_")
-  _ = screen.press("\x1b")
+  _ = screen.press(escape)
   _ = screen.press("pw")
-  expect tiles_in(screen.press("\x1b"), "Picked") == ["木 tree"]
+  expect tiles_in(screen.press(escape), "Picked") == ["木 tree"]
 }
 
 test "Picked scrolls to the pick that was moved on" {
   var screen = Screen("全 | | all | {"⿰木".repeat(19)}木")
-  _ = screen.press("\r".repeat(20))
-  expect screen.press("{back_tab}{home}\tw").text().contains("(left)")
+  _ = screen.press(enter.repeat(20))
+  expect screen.press("{back_tab}{home}{tab}w").text().contains("(left)")
 }
 
 test "a tile's name is cut before its place is" (length: u8, is_wide: Bool, extra_columns: u8) {
   name = "n{(if is_wide { "宽" } else { "n" }).repeat(length % 30)}"
   var screen = Screen("囗 | | {name} |\n回 | | return | ⿴囗？", (20 + extra_columns % 110, 24))
-  frame = screen.press("\rw")
+  frame = screen.press("{enter}w")
   tile = texts_in(frame, "Picked")[0]
   expect green_in(frame, "Picked") == [tile]
 
@@ -165,7 +162,7 @@ test "a tile that just fits is whole, and one that doesn't is cut by no more tha
   var screen = picking("囗")
   expect screen.moved_on().0 == "囗 encl… (outside)"
   screen = Screen("口 | | mouth |\n回 | | return | ⿴口？")
-  expect tiles_in(screen.press("\rw"), "Picked") == ["口 mouth (outside)"]
+  expect tiles_in(screen.press("{enter}w"), "Picked") == ["口 mouth (outside)"]
 }
 
 fn hints_in(frame: Frame) -> Text { frame.text().lines()[frame.rows - 1].trim() }
@@ -174,7 +171,7 @@ test "with a pick the hints offer w, and all fit in 80 columns" {
   var screen = picking("")
   expect not hints_in(screen.press("")).contains("w place")
 
-  (keys, action) = each(("", "Enter add  "), (back_tab, "Enter drop  "), ("\t", ""))
+  (keys, action) = each(("", "Enter add  "), (back_tab, "Enter drop  "), (tab, ""))
   _ = screen.pick("木")
   expect hints_in(screen.press(keys))
     == "Arrows/Tab move  {action}w place  Bksp drop last  / find  c clear  q quit"

@@ -1,5 +1,6 @@
 // Finding a part by a reading that's typed with its marks.
 import unicode
+import ./keys { enter, pasted }
 import ./samples
 import ./screens { Screen }
 import ./starter
@@ -16,7 +17,7 @@ fn expect_found(file: Str, typed: Str, shown: Str) {
   var screen = Screen(file, starter: starter.file)
   _ = screen.press("/{typed}")
   expect screen.shown_parts() == shown
-  _ = screen.press("\r")
+  _ = screen.press(enter)
   expect screen.picks() == "{shown.char_list()[0]}"
 }
 
@@ -41,7 +42,7 @@ test "each starter part's reading adds a part with that very reading" {
   var screen = Screen("", starter: starter.file)
   for part in copy screen.state.shown_parts {
     reading = screen.state.character(part).reading
-    _ = screen.press("c/{reading}\r")
+    _ = screen.press("c/{reading}{enter}")
     expect screen.state.character(screen.state.search.picks[0].part).reading == reading
   }
 }
@@ -113,13 +114,9 @@ test "marks count in a reading of several words, however it's spaced, and on any
     戊 | \u{300} | five |
     全 | | all | 甲乙丙丁戊
     """
-  (typed, part) = each(
-    (" qiān\u{3000} wǎ ", "乙"),
-    ("\x1b[200~ǹg\n\x1b[201~", "丁"),
-    ("m\u{300}", "丁"),
-    ("\u{300}", "戊"),
-  )
+  (typed, part) =
+    each((" qiān\u{3000} wǎ ", "乙"), (pasted("ǹg\n"), "丁"), ("m\u{300}", "丁"), ("\u{300}", "戊"))
   var screen = Screen(file)
-  _ = screen.press("/{typed}\r")
+  _ = screen.press("/{typed}{enter}")
   expect screen.picks() == part
 }

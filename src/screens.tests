@@ -3,6 +3,7 @@ import unicode
 import extra/term_ui as ui
 import extra/tui { Frame, Style }
 import ./app { App }
+import ./keys { enter }
 import ./linking
 import ./samples { glyphs_of }
 import ./view
@@ -31,7 +32,7 @@ pub fn Screen.candidates(self) -> Text {
 // Finds each part by its glyph and adds it. The palette has to offer it.
 pub fn Screen.pick(edit self, parts: Str) -> Frame {
   before = @picks()
-  for part in parts.chars { _ = @press("/{part}\r") }
+  for part in parts.chars { _ = @press("/{part}{enter}") }
   expect @picks() == before + parts
   @press("")
 }

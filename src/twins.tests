@@ -1,12 +1,9 @@
 import extra/term_ui as ui
+import ./keys { back_tab, backspace, enter, escape, home, right }
 import ./linking
 import ./samples { Glyph, Line, id_of }
 import ./screens { Screen, tiles_in }
 import ./starter
-
-const right = "\x1b[C"
-const back_tab = "\x1b[Z"
-const backspace = "\x7f"
 
 // The pairs, as the ticket gives them.
 const given = "口囗 土士 日目 人八 力刀 马鸟 未末 己已 礻衤"
@@ -67,9 +64,9 @@ test "twins stand together with my own file alone" {
 
 test "Enter on a twin adds that part and no other" {
   var screen = with_starter()
-  _ = screen.press("{right}\r")
+  _ = screen.press("{right}{enter}")
   expect screen.picks() == "囗" and screen.candidates() == "囗困回"
-  _ = screen.press("c\r")
+  _ = screen.press("c{enter}")
   expect screen.picks() == "口" and not screen.candidates().contains("困")
 }
 
@@ -87,7 +84,7 @@ test "the cursor follows its part to where the twins have put it" {
   (glyph, tile) = each(("囗", "囗 enclosure"), ("木", "木 tree"), ("鸟", "鸟 bird"))
   var screen = with_starter()
   _ = screen.press("/{glyph}")
-  expect screen.highlighted("\x1b") == tile
+  expect screen.highlighted(escape) == tile
   _ = screen.pick(glyph)
   expect screen.highlighted(backspace) == tile
 }
@@ -96,7 +93,7 @@ test "parts with no twin are as before" {
   var screen = with_starter()
   _ = screen.pick("弓弓")
   expect screen.shown_parts() == "米"
-  _ = screen.press("\r{back_tab}\x1b[H{right}")
+  _ = screen.press("{enter}{back_tab}{home}{right}")
   expect tiles_in(screen.press("w"), "Picked") == ["弓 bow", "弓 bow (left)", "米 rice"]
 }
 
@@ -106,7 +103,7 @@ test "a name brings the twin along, and the title counts it" {
   frame = screen.press("/mouth")
   expect frame.text().contains("╭ Parts (2) matching: mouth_")
   expect tiles_in(frame, "Parts") == ["口 mouth", "囗 enclosure"]
-  _ = screen.press("{right}\r")
+  _ = screen.press("{right}{enter}")
   expect screen.picks() == "木囗" and screen.candidates() == "困"
 }
 
@@ -114,11 +111,11 @@ test "the part that was named comes first, and Enter adds it" {
   var screen = with_starter()
   _ = screen.press("/scholar")
   expect screen.shown_parts() == "士土"
-  _ = screen.press("\r")
+  _ = screen.press(enter)
   expect screen.candidates() == "士吉桔"
   _ = screen.press("c/enclosure")
   expect screen.shown_parts() == "囗口"
-  _ = screen.press("\r")
+  _ = screen.press(enter)
   expect screen.candidates() == "囗困回"
 }
 
@@ -134,7 +131,7 @@ test "a twin with no entry comes along" {
     "礻 | shì | altar, left |\n社 | shè | society | ⿰礻土\n衬 | chèn | lining | ⿰衤寸"
   )
   expect tiles_in(screen.press("/altar"), "Parts") == ["礻 altar, left", "衤 (no entry)"]
-  _ = screen.press("{right}\r")
+  _ = screen.press("{right}{enter}")
   expect screen.candidates() == "衬"
 }
 
@@ -215,12 +212,12 @@ test "twins change the palette as the ticket says, but not what a name adds or t
       _ = plain.press("/{typed}")
       _ = screen.press("/{typed}")
       expect screen.shown_parts() == model_with_twins(as_twins(plain.shown_parts()), offered)
-      _ = plain.press("\x1b")
-      _ = screen.press("\x1b")
+      _ = plain.press(escape)
+      _ = screen.press(escape)
     }
 
     keys = match step {
-      :add(name) => "/{name?.name else ""}\r\x1b"
+      :add(name) => "/{name?.name else ""}{enter}{escape}"
       :drop_last => "{backspace}"
       :move_on => "w"
     }

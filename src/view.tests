@@ -1,15 +1,12 @@
 import extra/tui { Frame }
+import ./keys {
+  back_tab, backspace, down, end, enter, escape, left, page_down, pasted, right, tab, up,
+  wheel_up_over_candidates,
+}
 import ./samples { Choice, Glyph, Line, orchard }
 import ./screens { Screen, green_in, highlighted_in, on_terminal, panel_in, texts_in }
 import ./starter
 import ./ways { Way }
-
-const right = "\x1b[C"
-const up = "\x1b[A"
-const end = "\x1b[F"
-const down = "\x1b[B"
-const back_tab = "\x1b[Z"
-const backspace = "\x7f"
 
 fn picks_after(keys: Str) -> Text {
   var screen = Screen(orchard)
@@ -26,29 +23,29 @@ test "the palette names its parts, and arrows move among them" {
   var screen = Screen(orchard)
   expect ui.highlighted_text(screen.press("")).trim() == "木 tree"
   expect ui.highlighted_text(screen.press(right)).trim() == "口 mouth"
-  expect ui.highlighted_text(screen.press("\t{down}")).trim() == "口 kǒu    mouth"
+  expect ui.highlighted_text(screen.press("{tab}{down}")).trim() == "口 kǒu    mouth"
 }
 
 test "picking a tree and a mouth narrows the candidates and the palette" {
-  text = text_after("\r{right} ")
+  text = text_after("{enter}{right} ")
   expect text.contains("Candidates (2)") and text.contains("杏 xìng   apricot")
   expect text.contains("Parts (2)") and not text.contains("林")
 }
 
 test "the cursor stays on a part that can be picked again" {
-  expect picks_after("{right}\r\r\r") == "口口口"
-  expect text_after("{right}\r\r\r\r").contains("No part can be added.")
+  expect picks_after("{right}{enter}{enter}{enter}") == "口口口"
+  expect text_after("{right}{enter}{enter}{enter}{enter}").contains("No part can be added.")
 }
 
 test "Backspace drops the last pick, Enter puts it back, and c drops them all" {
-  expect picks_after("\r{right}\r{backspace}") == "木"
-  expect picks_after("\r{right}\r{backspace}\r") == "木口"
-  expect picks_after("\r{right}\rc{backspace}") == ""
+  expect picks_after("{enter}{right}{enter}{backspace}") == "木"
+  expect picks_after("{enter}{right}{enter}{backspace}{enter}") == "木口"
+  expect picks_after("{enter}{right}{enter}c{backspace}") == ""
 }
 
 test "an earlier pick can be dropped, and the keys go back to the palette after the last" {
-  expect picks_after("\r{right}\r{back_tab}\x1b[D\r") == "口"
-  expect picks_after("\r{each(back_tab, "\t\t\t")}\r{right}\r") == "口"
+  expect picks_after("{enter}{right}{enter}{back_tab}{left}{enter}") == "口"
+  expect picks_after("{enter}{each(back_tab, "{tab}{tab}{tab}")}{enter}{right}{enter}") == "口"
 }
 
 // The rows inside the Details panel of an 80-column screen, without the blank ones.
@@ -62,7 +59,7 @@ fn details_in(frame: Frame) -> List<Text> {
 test "the highlighted candidate shows its reading, its meaning and its tree" {
   var screen = Screen(orchard)
   expect details_in(screen.press("")) == ["木 mù", "tree; wood", "木 mù tree"]
-  expect details_in(screen.press("\r{right}\r\t{down}")) == [
+  expect details_in(screen.press("{enter}{right}{enter}{tab}{down}")) == [
     "桔 jú",
     "tangerine",
     "桔 jú tangerine",
@@ -82,7 +79,7 @@ test "the tree marks what's circular or has no entry" {
 test "the tree shows the picked parts in green, at any depth, and no others" {
   var screen = Screen("", starter: starter.file)
   _ = screen.pick("木口")
-  frame = screen.press("\t{end}{up}")
+  frame = screen.press("{tab}{end}{up}")
   expect details_in(frame)[2..].map(row => row.trim_start()) == [
     "桔 jú tangerine",
     "├─ 木 mù tree (left)",
@@ -96,7 +93,7 @@ test "the tree shows the picked parts in green, at any depth, and no others" {
 test "a long name doesn't hide that a part was expanded above" {
   var screen =
     Screen("哥 | gē | brother | 可 可\n可 | kě | can, may, able to, to approve, to permit | 口")
-  expect details_in(screen.press("\t{end}")).last()?.ends_with("… (as above)") == true
+  expect details_in(screen.press("{tab}{end}")).last()?.ends_with("… (as above)") == true
 }
 
 test "a row keeps its glyph and its marks, however long its reading and name are" (
@@ -107,14 +104,14 @@ test "a row keeps its glyph and its marks, however long its reading and name are
   file =
     "哥 | gē | brother | 可 可\n可 | {"ě".repeat(reading % 60)} | n{"宽".repeat(name % 40)} | 口 可"
   var screen = Screen(file, (60 + extra_columns % 70, 24))
-  tree = details_in(screen.press("\t{end}"))[3..]
+  tree = details_in(screen.press("{tab}{end}"))[3..]
   expect tree[0].starts_with("├─ 可") and tree[0].ends_with(" (circular)")
   expect tree[2].starts_with("└─ 可") and tree[2].ends_with(" (circular) (as above)")
 }
 
 test "where there's no room for both, a row keeps its glyph and cuts its marks" {
   var screen = Screen("哥 | gē | brother | 可 可\n可 | kě | can | 口 可", (30, 24))
-  expect details_in(screen.press("\t{end}")).last() == "└─ 可 (circu…"
+  expect details_in(screen.press("{tab}{end}")).last() == "└─ 可 (circu…"
 }
 
 test "a row with no room for its marks is too deep to indent" {
@@ -162,7 +159,7 @@ test "from 80 columns up, every row's marks are whole, and its lines give way on
   }
 
   var screen = Screen(file, (each(80, 81 + extra_columns % 20), 40))
-  frame = screen.press("\t{end}\t{end}")
+  frame = screen.press("{tab}{end}{tab}{end}")
   root = screen.state.highlighted_candidate() else panic("the file has entries")
   tree = breakdown.rows(screen.state.search.known.value, root)
   width = panel_in(frame, "Details")[0].size - 2
@@ -187,7 +184,7 @@ fn tree_of(glyph: Str, file: Str = "") -> List<Text> {
   at = screen.candidates().char_list().find_where(char => "{char}" == glyph)
     else panic("it's listed")
   _ = screen.press("")
-  details_in(screen.press("\t{down.repeat(at)}"))[2..]
+  details_in(screen.press("{tab}{down.repeat(at)}"))[2..]
 }
 
 test "each row gives its known places in the whole character" {
@@ -222,7 +219,7 @@ test "a row's places come ahead of its marks, and are the first thing that it lo
   full = "└─ 可 kě can, may, able to (bottom) (circular) (as above)"
   bare = full.replace(" (bottom)", "")
   var screen = Screen(file, (each(60..120), 24))
-  frame = screen.press("\t{end}")
+  frame = screen.press("{tab}{end}")
   row = details_in(frame)[5]
 
   // The pane keeps a column on each side, and one for a scrollbar.
@@ -238,17 +235,16 @@ test "a row's places come ahead of its marks, and are the first thing that it lo
 
 test "a tall tree scrolls, and the next one starts at its top" {
   var screen = Screen(samples.tower(40, 1))
-  expect details_in(screen.press("\t{end}\t{end}")).last()?.ends_with("level 0") == true
+  expect details_in(screen.press("{tab}{end}{tab}{end}")).last()?.ends_with("level 0") == true
   expect details_in(screen.press("{back_tab}{up}"))[1] == "level 39"
 }
 
 test "a new candidate starts at its top, also while Details has the focus" {
   var screen = Screen(samples.tower(40, 1))
   _ = screen.pick("{samples.nth_glyph(30)}")
-  _ = screen.press("\t{end}\t")
+  _ = screen.press("{tab}{end}{tab}")
   expect details_in(screen.press(each(down, end)))[1] != "level 40"
 
-  wheel_up_over_candidates = "\x1b[<64;5;16M"
   frame = screen.press(each("w", wheel_up_over_candidates))
   meaning = details_in(frame)[1]
   expect meaning.starts_with("level 3")
@@ -260,8 +256,9 @@ test "problems are announced and listed, and the rest of the file still works" {
   expect screen.press("").text().contains("Your file has 2 problems.")
   listed = screen.press("p").text()
   expect listed.contains("line 1: skipped") and listed.contains("line 2: 回 is circular")
-  expect not screen.press("\x1b").text().contains("line 1")
-  expect screen.press("{right}\r").text().contains("回 huí    return") and screen.picks() == "口"
+  expect not screen.press(escape).text().contains("line 1")
+  expect screen.press("{right}{enter}").text().contains("回 huí    return")
+    and screen.picks() == "口"
 }
 
 test "a line with its parts for a meaning leaves the starter's entry, and the next line works" {
@@ -284,10 +281,10 @@ test "a look-alike is told apart in the list of problems, and stays apart in the
   rows = texts_in(screen.press("p"), "Problems")
   expect rows[..rows.size - 1].join(" ").words().list() == report.words().list()
 
-  _ = screen.press("\x1b")
+  _ = screen.press(escape)
   _ = screen.pick("木")
   expect screen.candidates().contains("林") and not screen.candidates().contains("杰")
-  _ = screen.press("c/no entry\r")
+  _ = screen.press("c/no entry{enter}")
   expect screen.picks() == "\u{2f4a}" and screen.candidates() == "杰"
 }
 
@@ -298,16 +295,16 @@ test "a report that wraps can be read to its end, as the last of many" {
 }
 
 test "a part can be found by its name, a later meaning, its reading or its glyph" {
-  typed = each("scholar", "SCH", "shi", "shì", "士", "\x1b[200~士\n\x1b[201~")
-  expect picks_after("/{typed}\r") == "士"
-  expect picks_after("/wood{right}\r") == "林"
-  expect picks_after("/tree\r/mouth\r") == "木口"
+  typed = each("scholar", "SCH", "shi", "shì", "士", pasted("士\n"))
+  expect picks_after("/{typed}{enter}") == "士"
+  expect picks_after("/wood{right}{enter}") == "林"
+  expect picks_after("/tree{enter}/mouth{enter}") == "木口"
 }
 
 fn Screen.found_by(edit self, typed: Str) -> Text {
   _ = @press("/{typed}")
   found = @shown_parts()
-  _ = @press("\x1b")
+  _ = @press(escape)
   found
 }
 
@@ -384,7 +381,7 @@ test "a later meaning or one of several readings is an exact match too" {
     """
   (typed, part) = each(("ear", "耳"), ("hang", "行"))
   var screen = Screen(file)
-  _ = screen.press("/{typed}\r")
+  _ = screen.press("/{typed}{enter}")
   expect screen.picks() == part
 }
 
@@ -431,58 +428,55 @@ test "exact matches come first, wherever they are among a part's readings and me
 
 test "a name is found however it's spaced, as it is in the file" {
   space = each(" ", "  ", "\u{3000}", "\u{a0}")
-  typed = each(
-    "{space}wine{space}jar{space}",
-    "wine\x1b[200~{space}jar\x1b[201~",
-    "\x1b[200~wine{space}\x1b[201~jar",
-  )
+  typed =
+    each("{space}wine{space}jar{space}", "wine{pasted("{space}jar")}", "{pasted("wine{space}")}jar")
   var screen = Screen("酉 | yǒu | wine{space}jar |\n酒 | jiǔ | alcohol | 酉")
   _ = screen.press("/{typed}")
   expect screen.shown_parts() == "酉"
 }
 
 test "a name doesn't bring back a part that would leave nothing" {
-  expect text_after("\r\r/mouth\r").contains("No part by that name can be added.")
-  expect picks_after("\r\r/mouth\r") == "木木"
+  expect text_after("{enter}{enter}/mouth{enter}").contains("No part by that name can be added.")
+  expect picks_after("{enter}{enter}/mouth{enter}") == "木木"
 }
 
 test "keys aren't commands while a name is typed" {
   var screen = Screen(orchard)
-  expect screen.press("\r/cq 木{backspace}").text().contains("matching: cq _")
+  expect screen.press("{enter}/cq 木{backspace}").text().contains("matching: cq _")
   expect screen.picks() == "木" and not screen.session.has_quit()
 }
 
 test "Esc, Tab, or Backspace with nothing typed brings the whole palette back" {
-  keys = each("\x1b", "\t", "\x7f\x7f")
+  keys = each(escape, tab, "{backspace}{backspace}")
   expect text_after("/m{keys}").contains("Parts (5) ─")
 }
 
-test "a name can be typed from any pane" { expect picks_after("\t/mouth\r") == "口" }
+test "a name can be typed from any pane" { expect picks_after("{tab}/mouth{enter}") == "口" }
 
 test "a resize keeps the picks, the cursor and the focus" {
   var screen = Screen(orchard)
-  _ = screen.press("\r{right}")
+  _ = screen.press("{enter}{right}")
   screen.session.resize((30, 12))
   expect ui.highlighted_text(screen.press("")).trim() == "口 mouth"
-  _ = screen.press("\r")
+  _ = screen.press(enter)
   expect screen.picks() == "木口"
 }
 
 test "picks that don't fit in one row all stay in sight" {
-  lines = text_after("\r".repeat(6), samples.tower(3, 2)).lines().map(line => "{line}")
+  lines = text_after(enter.repeat(6), samples.tower(3, 2)).lines().map(line => "{line}")
   expect lines[1].count("level 0") == 4 and lines[2].count("level 0") == 2
   expect lines[4].contains("Parts")
 }
 
 test "an empty file leaves the keys harmless" {
-  expect text_after("\r{down}\t\r{backspace}c", "").contains("Candidates (0)")
+  expect text_after("{enter}{down}{tab}{enter}{backspace}c", "").contains("Candidates (0)")
 }
 
 test "borders and columns line up, whatever the widths" {
   file =
     "木 | mù | tree |\nA | a | narrow |\n𠂇 | 手 | {"宽".repeat(50)} | 木 A\n有 | yǒu | have | 𠂇"
   var screen = Screen(file, (each(61, 80, 121), 24))
-  frame = screen.press(each("", "\r", "\t{down}{down}"))
+  frame = screen.press(each("", enter, "{tab}{down}{down}"))
   lines = frame.text().lines().map(line => "{line}")
   for line in lines[..23] { expect unicode.display_width(line) == frame.columns }
   expect text_after("", file).contains("A  a      narrow")
@@ -619,13 +613,13 @@ fn expect_picks_in_green(frame: Frame, facts: Facts, picks: Str) {
 
 // Most of the events that a frame listens for are clicks, so keys are drawn separately.
 table Typed   | keys: Str {
-  tab         | "\t"
-  right       | "\x1b[C"
-  down        | "\x1b[B"
-  page_down   | "\x1b[6~"
-  end         | "\x1b[F"
-  backspace   | "\x7f"
-  escape      | "\x1b"
+  tab         | tab
+  right       | right
+  down        | down
+  page_down   | page_down
+  end         | end
+  backspace   | backspace
+  escape      | escape
   place       | "w"
   find_glyph  | "/b"
   find_tone   | "/YIN"
@@ -638,7 +632,7 @@ type Steps = List<Step> where it.size <= 16
 fn Screen.take_step(edit self, step: Step) -> Frame {
   match step {
     :typed(typed) => @press(typed.keys)
-    :enter => @press("\r")
+    :enter => @press(enter)
     :event(choice) => {
       // After a q the program has ended, and the remaining steps would test nothing.
       events = @session.active_events().filter(event => event is not :key(:char('q'), _))
@@ -733,7 +727,7 @@ test "a picked part is green wherever it is in a tree, even if it's circular or 
   ]
   var screen = Screen(samples.file_of(lines), (120, 40))
   _ = screen.pick(each("", "b") + each("", "c") + each("", "d") + each("", "ee"))
-  for keys in ["\t", down, down, down] {
+  for keys in [tab, down, down, down] {
     expect_picks_in_green(screen.press(keys), facts_of(lines), screen.picks())
   }
 }
@@ -813,7 +807,7 @@ test "every border and column is in its place, also behind the list of problems"
   for step in steps { _ = screen.take_step(step) }
 
   // Esc closes the list of problems, if a step opened it.
-  _ = screen.press("\x1b")
+  _ = screen.press(escape)
   frame = on_terminal(screen.press(""))
   expect_columns_in_line(frame)
   cells = screens.cells_of(frame)
@@ -836,7 +830,7 @@ test "every border and column is in its place, also behind the list of problems"
 test "the list of problems may cut a wide character in half on either side" {
   file = "木 | | {"宽".repeat(99)} |\n林 | | a{"宽".repeat(99)} | 木 木 宽\n森 | | {"宽".repeat(99)} | 林 木"
   var screen = Screen(file, (each(78..84), 24))
-  before = screens.cells_of(screen.press("\t{end}"))
+  before = screens.cells_of(screen.press("{tab}{end}"))
   after = screens.cells_of(screen.press("p"))
   dialog = screens.box_of(after, "Problems")
   for row in dialog.top..=dialog.bottom {
