@@ -5,14 +5,12 @@ import ./keys {
   right, tab, up, wheel_down_over_candidates,
 }
 import ./samples { orchard }
-import ./screens { Screen, tiles_in }
-import ./starter
+import ./screens { Screen, tiles_in, with_starter }
 
 fn Screen.focus(self) -> Text? { @session.focused_name() }
 
 test "Details keeps the focus when another candidate is highlighted" {
-  var screen = Screen("", starter: starter.file)
-  _ = screen.pick("木口十")
+  var screen = with_starter(picks: "木口十")
   frame = screen.press("{back_tab}{home}{back_tab}{backspace}w")
   expect tiles_in(frame, "Picked") == ["木 tree", "口 mouth (right)"]
   expect screen.candidates() == "和枯架桔椅" and screen.focus() == "details"
@@ -26,8 +24,7 @@ test "Details keeps the focus when another candidate is highlighted" {
 }
 
 test "Parts gets the focus when Picked is emptied, however I got there" {
-  var screen = Screen("", starter: starter.file)
-  _ = screen.pick("木")
+  var screen = with_starter(picks: "木")
   _ = screen.press(each("{tab}{tab}{tab}", back_tab))
   key = each(enter, " ", delete, backspace, "c")
   _ = screen.press(key)

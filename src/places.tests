@@ -3,14 +3,7 @@ import extra/term_ui as ui
 import extra/tui { Frame }
 import ./keys { back_tab, backspace, down, enter, escape, home, left, tab }
 import ./samples { missigned, orchard, published }
-import ./screens { Screen, green_in, highlighted_in, texts_in, tiles_in }
-import ./starter
-
-fn picking(parts: Str, file: Str = "") -> Screen {
-  var screen = Screen(file, starter: starter.file)
-  _ = screen.pick(parts)
-  screen
-}
+import ./screens { Screen, green_in, highlighted_in, texts_in, tiles_in, with_starter }
 
 // Presses w, and returns the last tile in Picked and the candidates that are drawn.
 fn Screen.moved_on(edit self) -> (Text, Text) {
@@ -31,7 +24,7 @@ fn Screen.put(edit self, place: Place) -> Text {
 }
 
 test "w passes over the places that would leave nothing, and comes round" {
-  var screen = picking("木口")
+  var screen = with_starter(picks: "木口")
   expect screen.moved_on() == ("口 mouth (right)", "和枯架桔椅")
   expect screen.moved_on() == ("口 mouth (top)", "呆架") and screen.shown_parts() == "加力"
   expect screen.moved_on() == ("口 mouth (bottom)", "杏枯桔椅")
@@ -40,11 +33,11 @@ test "w passes over the places that would leave nothing, and comes round" {
 }
 
 test "the first sign decides, and reaches through a line with one part" {
-  var screen = picking("又")
+  var screen = with_starter(picks: "又")
   expect screen.moved_on() == ("又 again (left)", "对鸡双")
   expect screen.moved_on() == ("又 again (right)", "双树饭")
 
-  screen = picking("水")
+  screen = with_starter(picks: "水")
   expect screen.moved_on() == ("水 water (left)", "酒汁洋淡河湖")
   expect screen.moved_on().0 == "水 water"
 }
@@ -55,14 +48,14 @@ test "a part that stands beside unlisted strokes is found in its place" {
     ("人", 4, "人 person (bottom)", "欠众歌"),
     ("又", 3, "又 again (inside)", "反饭"),
   )
-  var screen = picking(part)
+  var screen = with_starter(picks: part)
   _ = screen.press("w".repeat(presses - 1))
   expect screen.moved_on() == ("{tile}", "{listed}")
-  expect picking("又").candidates() == "又反对鸡双树饭"
+  expect with_starter(picks: "又").candidates() == "又反对鸡双树饭"
 }
 
 test "a place that's given twice has to be filled twice" {
-  var screen = picking("口")
+  var screen = with_starter(picks: "口")
   _ = screen.put(:top)
   _ = screen.pick("口")
   expect screen.candidates() == "品哭器哥歌" and screen.put(:top) == "哭器"
@@ -75,7 +68,7 @@ test "a place that's given twice has to be filled twice" {
 }
 
 test "a middle piece has no place, and in Picked w acts on the highlighted pick" {
-  var screen = picking("弓米")
+  var screen = with_starter(picks: "弓米")
   expect screen.candidates() == "粥" and screen.moved_on() == ("米 rice", "粥")
   frame = screen.press("{back_tab}{left}w")
   expect tiles_in(frame, "Picked") == ["弓 bow (left)", "米 rice"]
@@ -88,16 +81,16 @@ test "a middle piece has no place, and in Picked w acts on the highlighted pick"
 }
 
 test "published breakdowns load, and their signs are never offered" {
-  var screen = picking("夕", published)
+  var screen = with_starter(published, picks: "夕")
   expect screen.put(:top) == "名多" and screen.put(:bottom) == "多梦"
 
-  screen = picking("口", published)
+  screen = with_starter(published, picks: "口")
   expect screen.put(:inside).starts_with("右")
-  expect not picking("", published).shown_parts().chars.any(char => char is '⿱' | '⿸' | '？')
+  expect not with_starter(published).shown_parts().chars.any(char => char is '⿱' | '⿸' | '？')
 }
 
 test "a character whose places are unknown fits either, after those that are known to" {
-  var screen = picking("木日", "杳 | yǎo | dim | 木 日")
+  var screen = with_starter("杳 | yǎo | dim | 木 日", picks: "木日")
   expect screen.candidates() == "杳香"
   expect screen.put(:left) == "杳" and screen.put(:bottom) == "香杳"
 }
@@ -113,13 +106,13 @@ test "signs that don't fit leave places unknown, and a cut leaves them as they w
 }
 
 test "outside Picked w acts on the last pick, wherever Picked's cursor was left" {
-  var screen = picking("木口")
+  var screen = with_starter(picks: "木口")
   frame = screen.press("{back_tab}{left}{tab}{each("", tab, "{tab}{tab}")}w")
   expect tiles_in(frame, "Picked") == ["木 tree", "口 mouth (right)"]
 }
 
 test "w is a change of picks like any other" {
-  var screen = picking("口")
+  var screen = with_starter(picks: "口")
   frame = screen.press("{home}{down}{tab}{down}{down}w")
   expect highlighted_in(frame, "Candidates") == [texts_in(frame, "Candidates")[0]]
   expect ui.highlighted_text(screen.press(back_tab)).trim() == "口 mouth"
@@ -159,7 +152,7 @@ test "a tile's name is cut before its place is" (length: u8, is_wide: Bool, extr
 }
 
 test "a tile that just fits is whole, and one that doesn't is cut by no more than it needs" {
-  var screen = picking("囗")
+  var screen = with_starter(picks: "囗")
   expect screen.moved_on().0 == "囗 encl… (outside)"
   screen = Screen("口 | | mouth |\n回 | | return | ⿴口？")
   expect tiles_in(screen.press("{enter}w"), "Picked") == ["口 mouth (outside)"]
@@ -168,7 +161,7 @@ test "a tile that just fits is whole, and one that doesn't is cut by no more tha
 fn hints_in(frame: Frame) -> Text { frame.text().lines()[frame.rows - 1].trim() }
 
 test "with a pick the hints offer w, and all fit in 80 columns" {
-  var screen = picking("")
+  var screen = with_starter()
   expect not hints_in(screen.press("")).contains("w place")
 
   (keys, action) = each(("", "Enter add  "), (back_tab, "Enter drop  "), (tab, ""))

@@ -2,8 +2,7 @@
 import unicode
 import ./keys { enter, pasted }
 import ./samples
-import ./screens { Screen }
-import ./starter
+import ./screens { Screen, with_starter }
 
 const roads = """
   路 | lù | road |
@@ -13,8 +12,7 @@ const roads = """
   """
 
 // The name shows these parts, and Enter adds the first.
-fn expect_found(file: Str, typed: Str, shown: Str) {
-  var screen = Screen(file, starter: starter.file)
+fn expect_found(take screen: Screen, typed: Str, shown: Str) {
   _ = screen.press("/{typed}")
   expect screen.shown_parts() == shown
   _ = screen.press(enter)
@@ -30,16 +28,16 @@ test "a tone mark puts the parts with that very reading first" {
     ("yú", "鱼雨月"),
     ("nu", "女分"),
   )
-  expect_found("", typed, shown)
+  expect_found(with_starter(), typed, shown)
 }
 
 test "ü with no tone mark puts that reading first, in any tone" {
-  for typed in ["lǚ", "lü"] { expect_found(roads, typed, "吕路吉") }
-  for typed in ["lu", "lù", "lǔ"] { expect_found(roads, typed, "路吕吉") }
+  for typed in ["lǚ", "lü"] { expect_found(with_starter(roads), typed, "吕路吉") }
+  for typed in ["lu", "lù", "lǔ"] { expect_found(with_starter(roads), typed, "路吕吉") }
 }
 
 test "each starter part's reading adds a part with that very reading" {
-  var screen = Screen("", starter: starter.file)
+  var screen = with_starter()
   for part in copy screen.state.shown_parts {
     reading = screen.state.character(part).reading
     _ = screen.press("c/{reading}{enter}")

@@ -6,12 +6,20 @@ import ./app { App }
 import ./keys { enter }
 import ./linking
 import ./samples { glyphs_of }
+import ./starter
 import ./view
 
 pub data Screen { state: App, session: ui.Session }
 
-pub fn Screen.new(file: Str, size: (Int, Int) = (80, 24), starter: [u8] = "") -> Screen {
-  Screen { state: App.new(linking.load(file, starter)), session: ui.Session.new(size) }
+pub fn Screen.new(file: Str, size: (Int, Int) = (80, 24), starter_file: [u8] = "") -> Screen {
+  Screen { state: App.new(linking.load(file, starter_file)), session: ui.Session.new(size) }
+}
+
+// Opens the file on top of the starter set, and picks these parts.
+pub fn with_starter(file: Str = "", size: (Int, Int) = (80, 24), picks: Str = "") -> Screen {
+  var screen = Screen(file, size, starter.file)
+  _ = screen.pick(picks)
+  screen
 }
 
 pub fn Screen.press(edit self, keys: Str) -> Frame {

@@ -1,7 +1,7 @@
 import ./linking
 import ./places { Place, anywhere }
 import ./samples { glyphs_of, id_of }
-import ./screens { Screen, texts_in }
+import ./screens { texts_in, with_starter }
 import ./search { Search }
 
 test "the starter set has no broken, unknown or circular entries" {
@@ -16,14 +16,8 @@ test "every starter character has a reading, and no two parts have the same name
   expect Set.of(parts.map(part => characters[part].name())).size == parts.size
 }
 
-fn listed_by(parts: Str) -> Text {
-  var screen = Screen("", starter: file)
-  _ = screen.pick(parts)
-  screen.candidates()
-}
-
 test "饭 is found by 饣 and the 又 inside its 反" {
-  var screen = Screen("", starter: file)
+  var screen = with_starter()
   expect screen.pick("饣").text().contains("又 again")
 
   frame = screen.pick("又")
@@ -49,13 +43,13 @@ test "a part that's in plain sight inside another finds its character" {
     ("口口大", "哭器"),
     ("木口", "杏呆和枯架桔椅"),
   )
-  expect listed_by(parts) == listed
+  expect with_starter(picks: parts).candidates() == listed
 }
 
 test "picking a full form finds a character that has its squeezed form" {
   (full, whole) =
     each(("水", "河"), ("人", "休"), ("手", "打"), ("食", "饺"), ("火", "点"), ("竹", "箱"))
-  expect listed_by(full).contains(whole)
+  expect with_starter(picks: full).candidates().contains(whole)
 }
 
 // A squeezed form is named for its full form and its place, as in "water, left".

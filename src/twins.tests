@@ -2,8 +2,7 @@ import extra/term_ui as ui
 import ./keys { back_tab, backspace, enter, escape, home, right }
 import ./linking
 import ./samples { Glyph, Line, id_of }
-import ./screens { Screen, tiles_in }
-import ./starter
+import ./screens { Screen, tiles_in, with_starter }
 
 // The pairs, as the ticket gives them.
 const given = "口囗 土士 日目 人八 力刀 马鸟 未末 己已 礻衤"
@@ -33,8 +32,6 @@ test "no other character has a twin, and nor has a twin's look-alike" {
 test "a twin that the file never names isn't loaded" {
   expect loaded_twin("未 | wèi | not yet |", "未") is none
 }
-
-fn with_starter(file: Str = "") -> Screen { Screen(file, starter: starter.file) }
 
 fn Screen.highlighted(edit self, keys: Str) -> Text { ui.highlighted_text(@press(keys)).trim() }
 
@@ -71,8 +68,7 @@ test "Enter on a twin adds that part and no other" {
 }
 
 test "a twin that would leave no candidate isn't shown" {
-  var screen = with_starter()
-  _ = screen.pick("女")
+  var screen = with_starter(picks: "女")
   expect screen.shown_parts().contains("马") and not screen.shown_parts().contains("鸟")
 }
 
@@ -90,16 +86,14 @@ test "the cursor follows its part to where the twins have put it" {
 }
 
 test "parts with no twin are as before" {
-  var screen = with_starter()
-  _ = screen.pick("弓弓")
+  var screen = with_starter(picks: "弓弓")
   expect screen.shown_parts() == "米"
   _ = screen.press("{enter}{back_tab}{home}{right}")
   expect tiles_in(screen.press("w"), "Picked") == ["弓 bow", "弓 bow (left)", "米 rice"]
 }
 
 test "a name brings the twin along, and the title counts it" {
-  var screen = with_starter()
-  _ = screen.pick("木")
+  var screen = with_starter(picks: "木")
   frame = screen.press("/mouth")
   expect frame.text().contains("╭ Parts (2) matching: mouth_")
   expect tiles_in(frame, "Parts") == ["口 mouth", "囗 enclosure"]
@@ -144,8 +138,7 @@ test "twins that both match are shown once each" {
 
 test "a name doesn't bring in a twin that would leave no candidate, or find a part by one" {
   (typed, shown) = each(("horse", "马"), ("bird", ""))
-  var screen = with_starter()
-  _ = screen.pick("女")
+  var screen = with_starter(picks: "女")
   _ = screen.press("/{typed}")
   expect screen.shown_parts() == shown
 }

@@ -4,7 +4,7 @@ import ./keys {
   wheel_up_over_candidates,
 }
 import ./samples { Choice, Glyph, Line, orchard }
-import ./screens { Screen, green_in, highlighted_in, on_terminal, panel_in, texts_in }
+import ./screens { Screen, green_in, highlighted_in, on_terminal, panel_in, texts_in, with_starter }
 import ./starter
 import ./ways { Way }
 
@@ -77,8 +77,7 @@ test "the tree marks what's circular or has no entry" {
 }
 
 test "the tree shows the picked parts in green, at any depth, and no others" {
-  var screen = Screen("", starter: starter.file)
-  _ = screen.pick("木口")
+  var screen = with_starter(picks: "木口")
   frame = screen.press("{tab}{end}{up}")
   expect details_in(frame)[2..].map(row => row.trim_start()) == [
     "桔 jú tangerine",
@@ -125,7 +124,7 @@ test "a row with no room for its marks is too deep to indent" {
     G | | g | Z
     Z | | z | Z木
     """
-  var screen = Screen(file, (80, 40), starter.file)
+  var screen = with_starter(file, (80, 40))
   frame = screen.pick("ZZ")
   expect screen.candidates() == "A"
   expect details_in(frame)[2..] == [
@@ -180,7 +179,7 @@ test "from 80 columns up, every row's marks are whole, and its lines give way on
 
 // The tree of a character in this file or the starter set.
 fn tree_of(glyph: Str, file: Str = "") -> List<Text> {
-  var screen = Screen(file, (80, 30), starter.file)
+  var screen = with_starter(file, (80, 30))
   at = screen.candidates().char_list().find_where(char => "{char}" == glyph)
     else panic("it's listed")
   _ = screen.press("")
@@ -262,7 +261,7 @@ test "problems are announced and listed, and the rest of the file still works" {
 }
 
 test "a line with its parts for a meaning leaves the starter's entry, and the next line works" {
-  var screen = Screen(samples.misplaced, starter: starter.file)
+  var screen = with_starter(samples.misplaced)
   expect texts_in(screen.pick("木木"), "Candidates")[0] == "林 lín    woods"
   expect screen.candidates() == "林森"
   _ = screen.press("c")
@@ -276,7 +275,7 @@ test "the last of many problems can be reached, and a sound file has no notice" 
 }
 
 test "a look-alike is told apart in the list of problems, and stays apart in the search" {
-  var screen = Screen("杰 | jié | hero | \u{2f4a} 灬", (each(60, 80, 120), 24), starter.file)
+  var screen = with_starter("杰 | jié | hero | \u{2f4a} 灬", (each(60, 80, 120), 24))
   report = "line 1: 杰 has the part \u{2f4a} (U+2F4A), which has no entry; it isn't 木 (U+6728)"
   rows = texts_in(screen.press("p"), "Problems")
   expect rows[..rows.size - 1].join(" ").words().list() == report.words().list()
@@ -289,7 +288,7 @@ test "a look-alike is told apart in the list of problems, and stays apart in the
 }
 
 test "a report that wraps can be read to its end, as the last of many" {
-  var screen = Screen("{"oops\n".repeat(99)}杰 | jié | hero | \u{2f4a}", starter: starter.file)
+  var screen = with_starter("{"oops\n".repeat(99)}杰 | jié | hero | \u{2f4a}")
   _ = screen.press("p")
   expect screen.press(end).text().contains("(U+6728)")
 }
@@ -344,7 +343,7 @@ test "a part of any kind is found by its glyph, its reading and each meaning, an
     }
   }
 
-  var screen = Screen(file, starter: starter_file)
+  var screen = Screen(file, starter_file: starter_file)
   var without_entries = ""
   for index, part in parts {
     has_entry = part.standing is not :no_entry
