@@ -115,7 +115,7 @@ test "w is a change of picks like any other" {
   var screen = with_starter(picks: "口")
   frame = screen.press("{home}{down}{tab}{down}{down}w")
   expect highlighted_in(frame, "Candidates") == [texts_in(frame, "Candidates")[0]]
-  expect ui.highlighted_text(screen.press(back_tab)).trim() == "口 mouth"
+  expect screen.highlighted(back_tab) == "口 mouth"
 
   // A dropped pick comes back with no place, and the others keep theirs.
   expect tiles_in(screen.press("{enter}w{backspace}{enter}"), "Picked")

@@ -27,6 +27,9 @@ pub fn Screen.press(edit self, keys: Str) -> Frame {
   @session.render((edit provider) => with ui.View = edit provider { view.show(edit @state) })
 }
 
+// Presses the keys, and returns what's then highlighted in the pane that has the focus.
+pub fn Screen.highlighted(edit self, keys: Str) -> Text { ui.highlighted_text(@press(keys)).trim() }
+
 pub fn Screen.picks(self) -> Text {
   glyphs_of(@state.search.known.value, @state.search.picks.map(pick => pick.part))
 }
@@ -101,6 +104,13 @@ pub fn panel_in(frame: Frame, title: Str) -> List<List<Cell>> {
 
 pub fn texts_in(frame: Frame, title: Str) -> List<Text> {
   panel_in(frame, title).map(row => text_of(row))
+}
+
+// The heading and the tree, without the pane's padding, the line between them or any blank rows.
+pub fn details_in(frame: Frame) -> List<Text> {
+  texts_in(frame, "Details")
+    .map(row => "{row.trim_prefix(" ")}")
+    .filter(row => not row.is_empty() and not row.starts_with("─"))
 }
 
 // A list's selected row is reversed if the list has the focus, and underlined if it hasn't.

@@ -1,4 +1,3 @@
-import extra/term_ui as ui
 import ./keys { back_tab, backspace, enter, escape, home, right }
 import ./linking
 import ./samples { Glyph, Line, id_of }
@@ -32,8 +31,6 @@ test "no other character has a twin, and nor has a twin's look-alike" {
 test "a twin that the file never names isn't loaded" {
   expect loaded_twin("未 | wèi | not yet |", "未") is none
 }
-
-fn Screen.highlighted(edit self, keys: Str) -> Text { ui.highlighted_text(@press(keys)).trim() }
 
 test "a pair stands where the earlier of the two stood, with that one first" {
   var screen = with_starter()

@@ -4,7 +4,9 @@ import ./keys {
   wheel_up_over_candidates,
 }
 import ./samples { Choice, Glyph, Line, orchard }
-import ./screens { Screen, green_in, highlighted_in, on_terminal, panel_in, texts_in, with_starter }
+import ./screens {
+  Screen, details_in, green_in, highlighted_in, on_terminal, panel_in, texts_in, with_starter,
+}
 import ./starter
 import ./ways { Way }
 
@@ -21,9 +23,9 @@ fn text_after(keys: Str, file: Str = orchard) -> Text {
 
 test "the palette names its parts, and arrows move among them" {
   var screen = Screen(orchard)
-  expect ui.highlighted_text(screen.press("")).trim() == "木 tree"
-  expect ui.highlighted_text(screen.press(right)).trim() == "口 mouth"
-  expect ui.highlighted_text(screen.press("{tab}{down}")).trim() == "口 kǒu    mouth"
+  expect screen.highlighted("") == "木 tree"
+  expect screen.highlighted(right) == "口 mouth"
+  expect screen.highlighted("{tab}{down}") == "口 kǒu    mouth"
 }
 
 test "picking a tree and a mouth narrows the candidates and the palette" {
@@ -46,14 +48,6 @@ test "Backspace drops the last pick, Enter puts it back, and c drops them all" {
 test "an earlier pick can be dropped, and the keys go back to the palette after the last" {
   expect picks_after("{enter}{right}{enter}{back_tab}{left}{enter}") == "口"
   expect picks_after("{enter}{each(back_tab, "{tab}{tab}{tab}")}{enter}{right}{enter}") == "口"
-}
-
-// The rows inside the Details panel of an 80-column screen, without the blank ones.
-fn details_in(frame: Frame) -> List<Text> {
-  rows = frame.text().lines().filter_map(line => line.cut_text("││").1 else line.cut_text("┃│").1)
-  rows
-    .map(row => "{row.trim_suffix("│").trim_suffix("┃ ").trim_prefix(" ").trim_end()}")
-    .filter(row => not row.is_empty() and not row.starts_with("─"))
 }
 
 test "the highlighted candidate shows its reading, its meaning and its tree" {
@@ -367,7 +361,7 @@ test "a part of any kind is found by its glyph, its reading and each meaning, an
 
 test "an exact name comes before an earlier part that only contains it" {
   var screen = Screen("心 | xīn | heart |\n耳 | ěr | ear |\n恥 | chǐ | shame | 耳 心")
-  expect ui.highlighted_text(screen.press("/ear")).trim() == "耳 ear"
+  expect screen.highlighted("/ear") == "耳 ear"
 }
 
 test "a later meaning or one of several readings is an exact match too" {
@@ -456,7 +450,7 @@ test "a resize keeps the picks, the cursor and the focus" {
   var screen = Screen(orchard)
   _ = screen.press("{enter}{right}")
   screen.session.resize((30, 12))
-  expect ui.highlighted_text(screen.press("")).trim() == "口 mouth"
+  expect screen.highlighted("") == "口 mouth"
   _ = screen.press(enter)
   expect screen.picks() == "木口"
 }
