@@ -85,7 +85,7 @@ fn Screen.point(edit self, act: MouseAction, column: Int, row: Int) {
 }
 
 // Takes a step, and returns the pane that should then have the focus, given the one that had it.
-fn Screen.take_step(edit self, step: Step, before: Pane) -> Pane {
+fn Screen.pane_after(edit self, step: Step, before: Pane) -> Pane {
   panes = Pane.all.filter(pane => pane is not :picks or @picks() != "")
   at = panes.find(before) else panic("an empty Picked has the focus")
   var after = before
@@ -129,7 +129,7 @@ fn expect_focus_as_modeled(picks: Str, tabs: Size, steps: [Step]) {
   var screen = Screen("oops\n{orchard}"), pane = Pane.palette
   _ = screen.pick(picks)
   for step in List.filled(tabs, Step.typed(:tab)) + steps {
-    pane = screen.take_step(step, pane)
+    pane = screen.pane_after(step, pane)
     expect screen.focus()
       == if screen.state.is_showing_problems { "problem list" } else { pane.name }
   }

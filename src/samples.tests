@@ -173,6 +173,18 @@ pub fn model_move_on(lines: [Line], edit picks: List<Choice>, index: Size) {
   }
 }
 
+// Glyphs of every width, some of which are several code points.
+pub table Shape | glyph: Str {
+  wide          | "木"
+  narrow        | "A"
+  rare          | "𠂇"
+  selected      | "葛\u{e0100}"
+  accented      | "e\u{301}"
+  halfwidth     | "\u{ff71}"
+  emoji         | "\u{2764}\u{fe0f}"
+  oversized     | "\u{1100}\u{1100}"
+}
+
 // The nth of a long run of distinct characters.
 pub fn nth_glyph(n: Int) -> Char { Char.of(u32(0x20000 + n)) else panic("it's a character") }
 

@@ -3,9 +3,9 @@ import unicode
 import extra/term_ui as ui
 import extra/tui { Frame, Style }
 import ./app { App }
-import ./keys { enter }
+import ./keys { backspace, down, end, enter, escape, page_down, right, tab }
 import ./linking
-import ./samples { glyphs_of }
+import ./samples { glyphs_of, orchard }
 import ./starter
 import ./view
 
@@ -48,6 +48,49 @@ pub fn Screen.pick(edit self, parts: Str) -> Frame {
   @press("")
 }
 
+pub fn picks_after(keys: Str) -> Text {
+  var screen = Screen(orchard)
+  _ = screen.press(keys)
+  screen.picks()
+}
+
+pub fn text_after(keys: Str, file: Str = orchard) -> Text {
+  var screen = Screen(file)
+  screen.press(keys).text()
+}
+
+// Most of the events that a frame listens for are clicks, so keys are drawn separately.
+pub table Typed | keys: Str {
+  tab           | tab
+  right         | right
+  down          | down
+  page_down     | page_down
+  end           | end
+  backspace     | backspace
+  escape        | escape
+  place         | "w"
+  find_glyph    | "/b"
+  find_tone     | "/YIN"
+  find_number   | "/2"
+}
+
+// Something that a user does, for the tests that generate them.
+pub type Step = typed(Typed) | enter | event(u8)
+pub type Steps = List<Step> where it.size <= 16
+
+pub fn Screen.take_step(edit self, step: Step) -> Frame {
+  match step {
+    :typed(typed) => @press(typed.keys)
+    :enter => @press(enter)
+    :event(choice) => {
+      // After a q the program has ended, and the remaining steps would test nothing.
+      events = @session.active_events().filter(event => event is not :key(:char('q'), _))
+      @session.send_event(events[choice % events.size])
+      @press("")
+    }
+  }
+}
+
 // What a terminal shows once it has been sent this frame. A frame's own text comes up short after a
 // cluster of more than 16 code points, but what's sent puts the cursor right.
 pub fn on_terminal(frame: Frame) -> Frame {
@@ -85,10 +128,10 @@ pub fn box_of(cells: [List<Cell>], title: Str) -> Box {
   for top, row in cells {
     for left, corner in row {
       if corner.text != "╭" or not text_of(row[left..]).starts_with("╭ {title}") { continue }
-      across = row[left..].find_where(cell => cell.text == "╮") else panic("{title} has no end")
-      down = cells[top..].find_where(below => below.get(left)?.text == "╰")
+      width = row[left..].find_where(cell => cell.text == "╮") else panic("{title} has no end")
+      height = cells[top..].find_where(below => below.get(left)?.text == "╰")
         else panic("{title} has no bottom")
-      return Box { top, bottom: top + down, left, right: left + across }
+      return Box { top, bottom: top + height, left, right: left + width }
     }
   }
 

@@ -1,25 +1,16 @@
 import extra/tui { Frame }
+import ./breakdown
 import ./keys {
-  back_tab, backspace, down, end, enter, escape, left, page_down, pasted, right, tab, up,
+  back_tab, backspace, down, end, enter, escape, left, pasted, right, tab, up,
   wheel_up_over_candidates,
 }
-import ./samples { Choice, Glyph, Line, orchard }
+import ./samples { Choice, Glyph, Line, Shape, orchard }
 import ./screens {
-  Screen, details_in, green_in, highlighted_in, on_terminal, panel_in, texts_in, with_starter,
+  Screen, Step, Steps, details_in, green_in, highlighted_in, on_terminal, panel_in, picks_after,
+  text_after, texts_in, with_starter,
 }
 import ./starter
 import ./ways { Way }
-
-fn picks_after(keys: Str) -> Text {
-  var screen = Screen(orchard)
-  _ = screen.press(keys)
-  screen.picks()
-}
-
-fn text_after(keys: Str, file: Str = orchard) -> Text {
-  var screen = Screen(file)
-  screen.press(keys).text()
-}
 
 test "the palette names its parts, and arrows move among them" {
   var screen = Screen(orchard)
@@ -604,37 +595,6 @@ fn expect_picks_in_green(frame: Frame, facts: Facts, picks: Str) {
   }
 }
 
-// Most of the events that a frame listens for are clicks, so keys are drawn separately.
-table Typed   | keys: Str {
-  tab         | tab
-  right       | right
-  down        | down
-  page_down   | page_down
-  end         | end
-  backspace   | backspace
-  escape      | escape
-  place       | "w"
-  find_glyph  | "/b"
-  find_tone   | "/YIN"
-  find_number | "/2"
-}
-
-type Step = typed(Typed) | enter | event(u8)
-type Steps = List<Step> where it.size <= 16
-
-fn Screen.take_step(edit self, step: Step) -> Frame {
-  match step {
-    :typed(typed) => @press(typed.keys)
-    :enter => @press(enter)
-    :event(choice) => {
-      // After a q the program has ended, and the remaining steps would test nothing.
-      events = @session.active_events().filter(event => event is not :key(:char('q'), _))
-      @session.send_event(events[choice % events.size])
-      @press("")
-    }
-  }
-}
-
 test "the details are those of the row that's drawn highlighted, in a long list" (steps: Steps) {
   facts = starter_facts()
   var screen = Screen(starter.file.utf8_lossy(), (160, 20))  // No meaning is cut at this width.
@@ -723,17 +683,6 @@ test "a picked part is green wherever it is in a tree, even if it's circular or 
   for keys in [tab, down, down, down] {
     expect_picks_in_green(screen.press(keys), facts_of(lines), screen.picks())
   }
-}
-
-table Shape | glyph: Str {
-  wide      | "木"
-  narrow    | "A"
-  rare      | "𠂇"
-  selected  | "葛\u{e0100}"
-  accented  | "e\u{301}"
-  halfwidth | "\u{ff71}"
-  emoji     | "\u{2764}\u{fe0f}"
-  oversized | "\u{1100}\u{1100}"
 }
 
 type Shapes = List<Shape> where it.size <= 4
