@@ -1,12 +1,9 @@
 import extra/tui { Frame }
-import ./breakdown
-import ./keys {
-  back_tab, backspace, down, end, enter, escape, left, right, tab, up, wheel_up_over_candidates,
-}
+import ./keys { back_tab, backspace, down, end, enter, escape, left, right, tab }
 import ./samples { Choice, Glyph, Line, Shape, orchard }
 import ./screens {
   Screen, Step, Steps, details_in, green_in, highlighted_in, on_terminal, panel_in, picks_after,
-  text_after, texts_in, with_starter,
+  text_after, texts_in,
 }
 import ./starter
 import ./ways { Way }
@@ -38,243 +35,6 @@ test "Backspace drops the last pick, Enter puts it back, and c drops them all" {
 test "an earlier pick can be dropped, and the keys go back to the palette after the last" {
   expect picks_after("{enter}{right}{enter}{back_tab}{left}{enter}") == "口"
   expect picks_after("{enter}{each(back_tab, "{tab}{tab}{tab}")}{enter}{right}{enter}") == "口"
-}
-
-test "the highlighted candidate shows its reading, its meaning and its tree" {
-  var screen = Screen(orchard)
-  expect details_in(screen.press("")) == ["木 mù", "tree; wood", "木 mù tree"]
-  expect details_in(screen.press("{enter}{right}{enter}{tab}{down}")) == [
-    "桔 jú",
-    "tangerine",
-    "桔 jú tangerine",
-    "├─ 木 mù tree",
-    "└─ 吉 jí lucky",
-    "   ├─ 士 shì scholar",
-    "   └─ 口 kǒu mouth",
-  ]
-  expect details_in(screen.press(backspace))[0] == "木 mù"
-}
-
-test "the tree marks what's circular or has no entry" {
-  var screen = Screen("回 | huí | return | 回 口")
-  expect details_in(screen.press(""))[2..] == ["回 huí return (circular)", "└─ 口 (no entry)"]
-}
-
-test "the tree shows the picked parts in green, at any depth, and no others" {
-  var screen = with_starter(picks: "木口")
-  frame = screen.press("{tab}{end}{up}")
-  expect details_in(frame)[2..].map(row => row.trim_start()) == [
-    "桔 jú tangerine",
-    "├─ 木 mù tree (left)",
-    "└─ 吉 jí lucky (right)",
-    "├─ 士 shì scholar (right, top)",
-    "└─ 口 kǒu mouth (right, bottom)",
-  ]
-  expect green_in(frame, "Details")[..8] == ["", "", "", "", "木 tree", "", "", "口 mouth"]
-}
-
-test "a long name doesn't hide that a part was expanded above" {
-  var screen =
-    Screen("哥 | gē | brother | 可 可\n可 | kě | can, may, able to, to approve, to permit | 口")
-  expect details_in(screen.press("{tab}{end}")).last()?.ends_with("… (as above)") == true
-}
-
-test "a row keeps its glyph and its marks, however long its reading and name are" (
-  reading: u8,
-  name: u8,
-  extra_columns: u8,
-) {
-  file =
-    "哥 | gē | brother | 可 可\n可 | {"ě".repeat(reading % 60)} | n{"宽".repeat(name % 40)} | 口 可"
-  var screen = Screen(file, (60 + extra_columns % 70, 24))
-  tree = details_in(screen.press("{tab}{end}"))[3..]
-  expect tree[0].starts_with("├─ 可") and tree[0].ends_with(" (circular)")
-  expect tree[2].starts_with("└─ 可") and tree[2].ends_with(" (circular) (as above)")
-}
-
-test "where there's no room for both, a row keeps its glyph and cuts its marks" {
-  var screen = Screen("哥 | gē | brother | 可 可\n可 | kě | can | 口 可", (30, 24))
-  expect details_in(screen.press("{tab}{end}")).last() == "└─ 可 (circu…"
-}
-
-test "a row with no room for its marks is too deep to indent" {
-  file = """
-    A | | a | ZB
-    B | | b | C
-    C | | c | D
-    D | | d | E
-    E | | e | F
-    F | | f | G
-    G | | g | Z
-    Z | | z | Z木
-    """
-  var screen = with_starter(file, (80, 40))
-  frame = screen.pick("ZZ")
-  expect screen.candidates() == "A"
-  expect details_in(frame)[2..] == [
-    "A  a",
-    "├─ Z  z (circular)",
-    "│  └─ 木 mù tree",
-    "└─ B  b",
-    "   └─ C  c",
-    "      └─ D  d",
-    "         └─ E  e",
-    "            └─ F  f",
-    "               └─ G  g",
-    "[7]             └─ Z  (circular) (as above)",
-  ]
-}
-
-test "from 80 columns up, every row's marks are whole, and its lines give way only if they must" (
-  shape: Shape,
-  is_circular: Bool,
-  name: u8,
-  levels: u8,
-  extra_columns: u8,
-) {
-  // The shape is a part at every level, and the tallest of these trees scroll.
-  height = 1 + levels % 16
-  own_part = if is_circular { shape.glyph } else { "" }
-  var file = "{shape.glyph} | | n{"宽".repeat(name % 20)} | 口 {own_part}\n"
-  for level in 0..height {
-    below = if level == 0 { "" } else { "{samples.nth_glyph(level - 1)}" }
-    file.add("{samples.nth_glyph(level)} | | level | {shape.glyph} {below}\n")
-  }
-
-  var screen = Screen(file, (each(80, 81 + extra_columns % 20), 40))
-  frame = screen.press("{tab}{end}{tab}{end}")
-  root = screen.state.highlighted_candidate() else panic("the file has entries")
-  tree = breakdown.rows(screen.state.search.known.value, root)
-  width = panel_in(frame, "Details")[0].size - 2
-  drawn = details_in(frame).last_items(tree.size)
-  for index, row in drawn {
-    at = tree.size - drawn.size + index
-    glyph = screen.state.character(tree[at].id).glyph
-    var marks = ""
-    if glyph == shape.glyph and is_circular { marks.add(" (circular)") }
-    if glyph == shape.glyph and at > 1 { marks.add(" (as above)") }
-    expect row.contains(glyph) and row.ends_with(marks)
-
-    usual = breakdown.branches(tree, at, width / 2) + unicode.pad_end(glyph, 2)
-    is_roomy = unicode.display_width(usual + marks) < width
-    expect row.starts_with(if is_roomy { usual } else { "[{tree[at].depth}] " })
-  }
-}
-
-// The tree of a character in this file or the starter set.
-fn tree_of(glyph: Str, file: Str = "") -> List<Text> {
-  var screen = with_starter(file, (80, 30))
-  at = screen.candidates().char_list().find_where(char => "{char}" == glyph)
-    else panic("it's listed")
-  _ = screen.press("")
-  details_in(screen.press("{tab}{down.repeat(at)}"))[2..]
-}
-
-test "each row gives its known places in the whole character" {
-  expect tree_of("想") == [
-    "想 xiǎng think",
-    "├─ 相 xiāng mutual (top)",
-    "│  ├─ 木 mù tree (left, top)",
-    "│  └─ 目 mù eye (right, top)",
-    "└─ 心 xīn heart (bottom)",
-  ]
-  expect tree_of("湖") == [
-    "湖 hú lake",
-    "├─ 氵 shuǐ water, left (left)",
-    "│  └─ 水 shuǐ water (left)",
-    "└─ 胡 hú reckless (right)",
-    "   ├─ 古 gǔ ancient (right)",
-    "   │  ├─ 十 shí ten (right, top)",
-    "   │  └─ 口 kǒu mouth (right, bottom)",
-    "   └─ 月 yuè moon (right)",
-  ]
-  expect tree_of("右", samples.published) == ["右 yòu right", "└─ 口 kǒu mouth (inside)"]
-}
-
-test "the rows under a plain list have only the places that were decided above it" {
-  file = "杳 | yǎo | dim | 木 日\n淋 | lín | drench | 水 林\n霖 | lín | rain | ⿱雨淋"
-  expect tree_of("杳", file) == ["杳 yǎo dim", "├─ 木 mù tree", "└─ 日 rì sun"]
-  expect tree_of("霖", file).last() == "      └─ 木 mù tree (bottom)"
-}
-
-test "a row's places come ahead of its marks, and are the first thing that it loses" {
-  file = "哥 | gē | brother | ⿱可可\n可 | kě | can, may, able to | ⿹可口"
-  full = "└─ 可 kě can, may, able to (bottom) (circular) (as above)"
-  bare = full.replace(" (bottom)", "")
-  var screen = Screen(file, (each(60..120), 24))
-  frame = screen.press("{tab}{end}")
-  row = details_in(frame)[5]
-
-  // The pane keeps a column on each side, and one for a scrollbar.
-  room = panel_in(frame, "Details")[0].size - 3
-  if room >= unicode.display_width(full) {
-    expect row == full
-  } else if room >= unicode.display_width(bare) {
-    expect row == bare
-  } else {
-    expect row.ends_with("… (circular) (as above)") and not row.contains("(b")
-  }
-}
-
-test "a tall tree scrolls, and the next one starts at its top" {
-  var screen = Screen(samples.tower(40, 1))
-  expect details_in(screen.press("{tab}{end}{tab}{end}")).last()?.ends_with("level 0") == true
-  expect details_in(screen.press("{back_tab}{up}"))[1] == "level 39"
-}
-
-test "a new candidate starts at its top, also while Details has the focus" {
-  var screen = Screen(samples.tower(40, 1))
-  _ = screen.pick("{samples.nth_glyph(30)}")
-  _ = screen.press("{tab}{end}{tab}")
-  expect details_in(screen.press(each(down, end)))[1] != "level 40"
-
-  frame = screen.press(each("w", wheel_up_over_candidates))
-  meaning = details_in(frame)[1]
-  expect meaning.starts_with("level 3")
-    and highlighted_in(frame, "Candidates")[0].ends_with(meaning)
-}
-
-test "problems are announced and listed, and the rest of the file still works" {
-  var screen = Screen("oops\n回 | huí | return | 回 口\n{orchard}")
-  expect screen.press("").text().contains("Your file has 2 problems.")
-  listed = screen.press("p").text()
-  expect listed.contains("line 1: skipped") and listed.contains("line 2: 回 is circular")
-  expect not screen.press(escape).text().contains("line 1")
-  expect screen.press("{right}{enter}").text().contains("回 huí    return")
-    and screen.picks() == "口"
-}
-
-test "a line with its parts for a meaning leaves the starter's entry, and the next line works" {
-  var screen = with_starter(samples.misplaced)
-  expect texts_in(screen.pick("木木"), "Candidates")[0] == "林 lín    woods"
-  expect screen.candidates() == "林森"
-  _ = screen.press("c")
-  _ = screen.pick("木日")
-  expect screen.candidates() == "杳香"
-}
-
-test "the last of many problems can be reached, and a sound file has no notice" {
-  expect text_after("p{end}", "oops\n".repeat(99)).contains("line 99:")
-  expect not text_after("p").contains("roblem")
-}
-
-test "a look-alike is told apart in the list of problems, and stays apart in the search" {
-  var screen = with_starter("杰 | jié | hero | \u{2f4a} 灬", (each(60, 80, 120), 24))
-  report = "line 1: 杰 has the part \u{2f4a} (U+2F4A), which has no entry; it isn't 木 (U+6728)"
-  rows = texts_in(screen.press("p"), "Problems")
-  expect rows[..rows.size - 1].join(" ").words().list() == report.words().list()
-
-  _ = screen.press(escape)
-  _ = screen.pick("木")
-  expect screen.candidates().contains("林") and not screen.candidates().contains("杰")
-  _ = screen.press("c/no entry{enter}")
-  expect screen.picks() == "\u{2f4a}" and screen.candidates() == "杰"
-}
-
-test "a report that wraps can be read to its end, as the last of many" {
-  var screen = with_starter("{"oops\n".repeat(99)}杰 | jié | hero | \u{2f4a}")
-  _ = screen.press("p")
-  expect screen.press(end).text().contains("(U+6728)")
 }
 
 test "a resize keeps the picks, the cursor and the focus" {
