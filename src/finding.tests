@@ -1,6 +1,6 @@
 // Finding a part by typing its name.
 import unicode
-import ./keys { backspace, enter, escape, pasted, right, tab, up }
+import ./keys { backspace, enter, escape, pasted, right, tab }
 import ./samples { orchard }
 import ./screens { Screen, picks_after, text_after, with_starter }
 

@@ -22,6 +22,15 @@ test "q quits, and the terminal is put back" {
   expect Stdout.out.contains("Picked (1)")
 }
 
+test "q quits with 0 while the list of problems is open" {
+  run_as_written()
+  Env.arguments = ["mine.txt"]
+  Fs.files["mine.txt"] = copy samples.tree_of_woods.bytes
+  Stdin.after(1s, "p")
+  Stdin.after(2s, "q")
+  expect main() == 0 and Stdout.out.contains("Problems in your file")
+}
+
 test "Ctrl-C isn't a success" {
   run_as_written()
   Stdin.after(1s, ctrl_c)
@@ -126,4 +135,19 @@ test "--check reports parts that are written in the meaning's field" {
     line 2: skipped, as its meaning begins with the sign ⿰; the parts go in the fourth field
     """
   expect checked(samples.misplaced, []) == (1, "{report}\n")
+}
+
+test "--check has nothing to say of blank parts, or of a plain list for a meaning" {
+  expect checked(samples.without_parts, []) == (0, "")
+}
+
+test "--check passes over a look-alike with a line, and names none that NFKC doesn't join" {
+  expect checked(samples.radical_symbols, [])
+    == (1, "line 3: 骑 has the part \u{2ee2}, which has no entry\n")
+}
+
+test "--check with no file prints nothing" {
+  run_as_written()
+  Env.arguments = ["--check"]
+  expect main() == 0 and Stdout.out == ""
 }

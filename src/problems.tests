@@ -45,3 +45,37 @@ test "a report that wraps can be read to its end, as the last of many" {
   _ = screen.press("p")
   expect screen.press(end).text().contains("(U+6728)")
 }
+
+test "a blank parts field leaves no parts, whatever the starter set or the meaning says" {
+  var screen = with_starter(samples.without_parts)
+  expect texts_in(screen.press("/water"), "Parts")[0] == "No part by that name can be added."
+  _ = screen.press(escape)
+  _ = screen.press("/three drops{enter}")
+  expect screen.candidates() == "氵酒汁洋淡河湖"
+  _ = screen.press("c")
+  _ = screen.pick("⺮")
+  expect screen.candidates() == "⺮箱"
+}
+
+test "a radical symbol is a separate part, with a line of its own or without" {
+  var screen = with_starter(samples.radical_symbols)
+  _ = screen.press("/tree")
+  expect screen.shown_parts() == "木\u{2f4a}"
+  _ = screen.press("{right}{enter}")
+  expect screen.candidates() == "\u{2f4a}杰"
+  _ = screen.press("c")
+  _ = screen.pick("马")
+  expect screen.candidates() == "马吗妈"
+}
+
+test "both of my lines on a circle are cut and listed, and the starter's line is whole" {
+  var screen = with_starter(samples.tree_of_woods, picks: "林")
+  expect screen.candidates() == "林森"
+  _ = screen.pick("木")
+  expect screen.candidates() == "森"
+  expect texts_in(screen.press("p"), "Problems")[..3].map(row => row.trim()) == [
+    "line 1: 木 is circular, so its part 林 is left out",
+    "line 2: 林 is circular, so its part 木 is left out",
+    "",
+  ]
+}

@@ -31,6 +31,15 @@ pub const misplaced = """
   杳 | yǎo | dim, written ⿱木日 | ⿱木日
   """
 
+// These three go on top of the starter set. The first has slips that can't be reported.
+pub const without_parts = "氵 | shuǐ | three drops |\n笼 | lóng | ⺮ 龙 |"
+pub const tree_of_woods = "木 | mù | tree | 林\n林 | lín | woods | ⿰木木"
+pub const radical_symbols = """
+  \u{2f4a} | mù | tree |
+  杰 | jié | hero | ⿱\u{2f4a}灬
+  骑 | qí | ride | ⿰\u{2ee2}奇
+  """
+
 pub fn id_of(known: Dictionary, glyph: Str) -> Id {
   known.characters.find_where(character => character.glyph == glyph) else panic("no {glyph}")
 }
