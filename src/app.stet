@@ -1,12 +1,10 @@
 // The state of the interface, and what the user can do to it.
-import text_search
 import unicode
 import ./dictionary { Character, Id }
+import ./finding { Query }
 import ./linking { Loaded }
-import ./meanings
 import ./pairing { offered_twin, paired, with_twins }
 import ./problems { Problem }
-import ./readings { Marks }
 import ./search { Pick, Search, is_moved_on }
 import ./twins { are_twins }
 
@@ -18,7 +16,7 @@ pub type App {
   pub readonly widest_reading: Int,
   pub is_showing_problems: Bool = false,
   // What has been typed to find a part by name, or none if keys are commands.
-  pub readonly query: Text? = none,
+  pub readonly query: Query? = none,
   // The search's palette, narrowed by the query, with twins side by side.
   pub readonly shown_parts: List<Id>,
   pub readonly part_cursor: Size = 0,
@@ -31,15 +29,15 @@ pub type App {
   // A name never brings in a part that would leave nothing, and hides a part only if it fits
   // neither that nor its twin.
   claim every part in @shown_parts { @search.palette.has(part) }
-  claim if @query is some(typed) {
+  claim if @query is some(query) {
     every part in @search.palette {
       @shown_parts.has(part)
-        == (answers_to(@search.known.characters[part], wanted_by(typed))
+        == (query.fits(@search.known.characters[part])
           or (offered_twin(@search, part) is some(twin)
-            and answers_to(@search.known.characters[twin], wanted_by(typed))))
+            and query.fits(@search.known.characters[twin])))
     }
   }
-  claim if @query is some(typed) { @shown_parts == paired(@search, matches(@search, typed)) }
+  claim if @query is some(query) { @shown_parts == paired(@search, query.matches(@search)) }
   claim @shown_parts.all_distinct(part => part)
   // No other part ever stands between twins.
   claim every first in 0..@shown_parts.size {
@@ -156,77 +154,23 @@ pub fn App.clear_picks(edit self) {
   @settle_on(next, none, 0)
 }
 
-pub fn App.find_parts(edit self, query: Str) {
-  claim @query == query and identical(@search, old @search)
+pub fn App.find_parts(edit self, query: Query) {
+  claim @query is some(kept) and identical(kept, query) and identical(@search, old @search)
 
   // Enter adds the best match, and never a twin in its place.
-  claim @highlighted_part() == matches(@search, query).first()
-  claim if @highlighted_part() is some(part) { answers_to(@character(part), wanted_by(query)) }
+  claim @highlighted_part() == query.matches(@search).first()
+  claim if @highlighted_part() is some(part) { query.fits(@character(part)) }
 
   // If any match has the reading that the typed marks ask for, so has the part that's added.
-  spec marks = readings.marks_of(spaced(query))
   claim every id in @search.palette {
-    if answers_to(@character(id), wanted_by(query)) and marks.ask_for(@character(id).reading) {
-      @highlighted_part() is some(part) and marks.ask_for(@character(part).reading)
+    if query.fits(@character(id)) and query.asks_for(@character(id)) {
+      @highlighted_part() is some(part) and query.asks_for(@character(part))
     }
   }
 
-  @shown_parts = with_twins(@search, matches(@search, query))
+  @shown_parts = with_twins(@search, query.matches(@search))
   @query = query
   @part_cursor = 0
-}
-
-// The offered parts whose glyph, reading or meaning has this text, whatever its case and tone
-// marks, with the best first.
-fn matches(search: Search, query: Str) -> List<Id> {
-  claim result.all_distinct(id => id)
-  claim every id: Id {
-    result.has(id)
-      == (search.palette.has(id) and answers_to(search.known.characters[id], wanted_by(query)))
-  }
-
-  claim every id in result {
-    rank(search.known.characters[result[0]], wanted_by(query), readings.marks_of(spaced(query)))
-      <= rank(search.known.characters[id], wanted_by(query), readings.marks_of(spaced(query)))
-  }
-
-  wanted = wanted_by(query)
-  marks = readings.marks_of(spaced(query))
-  search.palette
-    .filter(id => answers_to(search.known.characters[id], wanted))
-    .sorted_by(id => rank(search.known.characters[id], wanted, marks))
-}
-
-// Exact matches come first, so that "ear" finds 耳 before 心, the heart. Among them the marks
-// decide, so that "shì" finds 士 before 十, which is shí.
-fn rank(part: Character, wanted: Str, marks: Marks) -> Int {
-  claim result >= 0 and (result == 0) == marks.ask_for(part.reading)
-
-  if marks.ask_for(part.reading) { return 0 }
-  if not wanted.is_empty() and is_called(part, wanted) { 1 } else { 2 }
-}
-
-// As the file's fields are.
-fn spaced(query: Str) -> Text { unicode.words(query).join(" ") }
-
-fn wanted_by(query: Str) -> Text { text_search.fold(spaced(query)) }
-
-fn answers_to(part: Character, wanted: Str) -> Bool {
-  labels(part).any(label => label.contains(wanted))
-}
-
-// Whether the text is a whole label, or one of several readings or senses.
-fn is_called(part: Character, wanted: Str) -> Bool {
-  [glyph, reading, meaning] = labels(part)
-  wanted == glyph
-    or wanted == meaning
-    or readings.has(reading, wanted)
-    or meanings.senses(meaning).has(wanted)
-}
-
-fn labels(part: Character) -> [Text; 3] {
-  meaning = if part.status is :undefined { part.name() } else { part.meaning[..] }
-  [text_search.fold(part.glyph), text_search.fold(part.reading), text_search.fold(meaning)]
 }
 
 pub fn App.stop_finding(edit self) {

@@ -1,5 +1,4 @@
 // Finding a part by typing its name.
-import unicode
 import ./keys { backspace, enter, escape, pasted, right, tab }
 import ./samples { orchard }
 import ./screens { Screen, picks_after, text_after, with_starter }
@@ -250,7 +249,7 @@ test "marks bring their own readings to the front, and change nothing else" (
       }
     }
 
-    screen.state.find_parts(typed.written(style))
+    screen.state.find_parts(Query(typed.written(style)))
     expect (typed, screen.shown_parts()) == (typed, asked_for + exact + partial)
   }
 }

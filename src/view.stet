@@ -5,6 +5,7 @@ import extra/tui { Event, Run, Style }
 import ./app { App, is_cursor }
 import ./breakdown
 import ./dictionary { Character, Id }
+import ./finding { Query }
 import ./places { Place }
 
 // The least room for a part's glyph, its name and the gap after it.
@@ -44,7 +45,7 @@ pub fn show(edit state: App) {
 
   ui.intercept_keys(event => type_query(edit state, event))
   if ui.is_pressed(:char('/')) {
-    state.find_parts("")
+    state.find_parts(Query(""))
     ui.focus("palette")
   }
 
@@ -60,20 +61,19 @@ pub fn show(edit state: App) {
 
 // While a name is being typed, letters aren't commands. Returns whether it used the event.
 fn type_query(edit state: App, event: Event) -> Bool {
-  var query = copy (state.query else return false)
+  var typed = copy (state.query?.typed else return false)
   match event {
-    :key(:char(char), :plain) => state.find_parts("{query}{char}")
-    :paste(text) =>
-      state.find_parts(query + unicode.split_where(text, char => char.is_space()).join(" "))
-    :key(:backspace, _) => if query.pop() is none {
+    :key(:char(char), :plain) => typed.push_char(char)
+    :paste(text) => typed.add(unicode.split_where(text, char => char.is_space()).join(" "))
+    :key(:backspace, _) if not typed.is_empty() => _ = typed.pop()
+    :key(:backspace, _) | :key(:escape, _) => {
       state.stop_finding()
-    } else {
-      state.find_parts(query)
+      return true
     }
-    :key(:escape, _) => state.stop_finding()
     else => return false
   }
 
+  state.find_parts(Query(typed))
   true
 }
 
@@ -125,7 +125,7 @@ fn palette_panel(edit state: App) {
   }
 
   parts = state.shown_parts
-  typed = if state.query is some(query) { " matching: {query}_" } else { "" }
+  typed = if state.query is some(query) { " matching: {query.typed}_" } else { "" }
   ui.panel("Parts ({parts.size}){typed}", height: :weighted(2), () => {
     if state.search.palette.is_empty() {
       ui.label("No part can be added.", style: muted)
