@@ -23,22 +23,17 @@ pub type App {
   pub readonly pick_cursor: Size = 0,
   pub readonly candidate_cursor: Size = 0,
 }
-  // With no name typed, the parts that are shown are the search's palette, and only twins move.
-  claim @query is not none or @shown_parts == paired(@search, @search.palette)
-  claim @query is not none or every part in @search.palette { @shown_parts.has(part) }
-  // A name never brings in a part that would leave nothing, and hides a part only if it fits
-  // neither that nor its twin.
-  claim every part in @shown_parts { @search.palette.has(part) }
-  claim if @query is some(query) {
-    every part in @search.palette {
-      @shown_parts.has(part)
-        == (query.fits(@search.known.characters[part])
+  // Which parts are shown: those of the palette that are wanted, or whose twin there is, once each.
+  claim every part: Id {
+    @shown_parts.has(part)
+      == (@search.palette.has(part)
+        and (is_wanted(@query, @search.known.characters[part])
           or (offered_twin(@search, part) is some(twin)
-            and query.fits(@search.known.characters[twin])))
-    }
+            and is_wanted(@query, @search.known.characters[twin]))))
   }
-  claim if @query is some(query) { @shown_parts == paired(@search, query.matches(@search)) }
   claim @shown_parts.all_distinct(part => part)
+  // Their order: that of the name's matches, or else the palette's. Only twins move.
+  claim @shown_parts == paired(@search, @query?.matches(@search) else @search.palette)
   // No other part ever stands between twins.
   claim every first in 0..@shown_parts.size {
     every second in first + 2..@shown_parts.size {
@@ -48,9 +43,13 @@ pub type App {
       )
     }
   }
+  // Each cursor stays in its list.
   claim is_cursor(@part_cursor, @shown_parts.size)
   claim is_cursor(@pick_cursor, @search.picks.size)
   claim is_cursor(@candidate_cursor, @search.candidates.size)
+
+// With no name typed, every part is wanted.
+fn is_wanted(query: Query?, part: Character) -> Bool { query?.fits(part) else true }
 
 // A cursor is a position in its list, or 0 if that's empty.
 pub spec fn is_cursor(cursor: Int, count: Int) -> Bool { 0 <= cursor < count or cursor == 0 }

@@ -37,6 +37,10 @@ pub fn Query.matches(self, search: Search) -> List<Id> {
     Int(@rank(characters[result[0]])) <= Int(@rank(characters[id]))
   }
 
+  claim every id in result {
+    if @asks_for(characters[id]) { @asks_for(characters[result[0]]) }
+  }
+
   search.palette
     .filter(id => @fits(search.known.characters[id]))
     .sorted_by(id => Int(@rank(search.known.characters[id])))
