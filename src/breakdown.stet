@@ -120,20 +120,20 @@ pub fn rows(known: Dictionary, root: Id) -> List<Row> {
   done
 }
 
-const level_width = 3
+// The columns that one level's line takes.
+pub const level_width = 3
 
-// The lines that lead to a row. If they need more than `max_width` columns, only the nearest levels
-// are drawn, after the row's depth, so that its character stays in sight.
-pub fn branches(tree: [Row], position: Size, max_width: Size) -> Text {
-  depth = tree[position].depth
-  prefix = if depth * level_width > max_width { "[{depth}] " } else { "" }
+// The lines that lead to a row, for just its nearest `levels` levels.
+pub fn branches(tree: [Row], position: Size, levels: Size) -> Text {
+  require levels <= tree[position].depth
+
   var drawn = "", at = position
-  for _ in 0..min(depth, (max_width - prefix.size) / level_width) {
+  for _ in 0..levels {
     drawn.insert(0, branch(at == position, tree[at].is_last_child))
     at = tree[at].parent else panic("only the root has no parent")
   }
 
-  prefix + drawn
+  drawn
 }
 
 table branch(is_own_level: Bool, is_last_child: Bool) -> Str {

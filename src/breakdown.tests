@@ -1,12 +1,16 @@
 import ./linking
+import ./row_layout { Widths }
 import ./samples { Line, id_of, nth_glyph, orchard }
 
-fn drawing(file: Str, glyph: Str, max_width: Size = 30) -> List<Text> {
+fn drawing(file: Str, glyph: Str, pane_width: Size = 60) -> List<Text> {
   known = linking.load(file, "").dictionary
   tree = rows(known, id_of(known, glyph))
   List.filled_by(tree.size, at => {
-    mark = if tree[at].is_repeat { "*" } else { "" }
-    "{branches(tree, at, max_width)}{known.characters[tree[at].id].glyph}{mark}"
+    note = if tree[at].is_repeat { "*" } else { "" }
+    whole = Widths { glyph: 2, words: 0, places: 0, notes: note.size }
+    layout = row_layout.fit(tree[at].depth, whole, pane_width)
+    lines = layout.depth_label + branches(tree, at, layout.levels)
+    "{lines}{known.characters[tree[at].id].glyph}{note}"
   })
 }
 
@@ -22,7 +26,7 @@ test "a compound part is expanded only the first time" {
 }
 
 test "a deep row gives its depth in place of the outer lines" {
-  tree = drawing(samples.tower(3000, 1), "{nth_glyph(3000)}", 13)
+  tree = drawing(samples.tower(3000, 1), "{nth_glyph(3000)}", 26)
   expect tree[4] == "         └─ {nth_glyph(2996)}"
   expect tree[3000] == "[3000]    └─ {nth_glyph(0)}"
 }

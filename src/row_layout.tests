@@ -1,6 +1,5 @@
 // What a row of the tree gives up when it's short of room.
 import unicode
-import ./breakdown
 import ./keys { end, tab }
 import ./samples { Shape }
 import ./screens { Screen, details_in, panel_in, with_starter }
@@ -11,7 +10,7 @@ test "a long name doesn't hide that a part was expanded above" {
   expect details_in(screen.press("{tab}{end}")).last()?.ends_with("… (as above)") == true
 }
 
-test "a row keeps its glyph and its marks, however long its reading and name are" (
+test "a row keeps its glyph and its notes, however long its reading and name are" (
   reading: u8,
   name: u8,
   extra_columns: u8,
@@ -24,12 +23,12 @@ test "a row keeps its glyph and its marks, however long its reading and name are
   expect tree[2].starts_with("└─ 可") and tree[2].ends_with(" (circular) (as above)")
 }
 
-test "where there's no room for both, a row keeps its glyph and cuts its marks" {
+test "where there's no room for both, a row keeps its glyph and cuts its notes" {
   var screen = Screen("哥 | gē | brother | 可 可\n可 | kě | can | 口 可", (30, 24))
   expect details_in(screen.press("{tab}{end}")).last() == "└─ 可 (circu…"
 }
 
-test "a row with no room for its marks is too deep to indent" {
+test "a row with no room for its notes is too deep to indent" {
   file = """
     A | | a | ZB
     B | | b | C
@@ -57,7 +56,18 @@ test "a row with no room for its marks is too deep to indent" {
   ]
 }
 
-test "from 80 columns up, every row's marks are whole, and its lines give way only if they must" (
+// All of a row's lines if they fit in half of the pane, or else its depth and as many as then do.
+fn usual_lines(tree: [breakdown.Row], at: Size, width: Int) -> Text {
+  var lines = breakdown.branches(tree, at, tree[at].depth), levels = tree[at].depth
+  while 2 * unicode.display_width(lines) > width {
+    levels -= 1
+    lines = "[{tree[at].depth}] {breakdown.branches(tree, at, levels)}"
+  }
+
+  lines
+}
+
+test "from 80 columns up, every row's notes are whole, and its lines give way only if they must" (
   shape: Shape,
   is_circular: Bool,
   name: u8,
@@ -82,18 +92,18 @@ test "from 80 columns up, every row's marks are whole, and its lines give way on
   for index, row in drawn {
     at = tree.size - drawn.size + index
     glyph = screen.state.character(tree[at].id).glyph
-    var marks = ""
-    if glyph == shape.glyph and is_circular { marks.add(" (circular)") }
-    if glyph == shape.glyph and at > 1 { marks.add(" (as above)") }
-    expect row.contains(glyph) and row.ends_with(marks)
+    var notes = ""
+    if glyph == shape.glyph and is_circular { notes.add(" (circular)") }
+    if glyph == shape.glyph and at > 1 { notes.add(" (as above)") }
+    expect row.contains(glyph) and row.ends_with(notes)
 
-    usual = breakdown.branches(tree, at, width / 2) + unicode.pad_end(glyph, 2)
-    is_roomy = unicode.display_width(usual + marks) < width
+    usual = usual_lines(tree, at, width) + unicode.pad_end(glyph, 2)
+    is_roomy = unicode.display_width(usual + notes) < width
     expect row.starts_with(if is_roomy { usual } else { "[{tree[at].depth}] " })
   }
 }
 
-test "a row's places come ahead of its marks, and are the first thing that it loses" {
+test "a row's places come ahead of its notes, and are the first thing that it loses" {
   file = "哥 | gē | brother | ⿱可可\n可 | kě | can, may, able to | ⿹可口"
   full = "└─ 可 kě can, may, able to (bottom) (circular) (as above)"
   bare = full.replace(" (bottom)", "")

@@ -7,6 +7,7 @@ import ./breakdown
 import ./dictionary { Character, Id }
 import ./finding { Query }
 import ./places { Place }
+import ./row_layout { Widths }
 
 // The least room for a part's glyph, its name and the gap after it.
 const tile_width = 16
@@ -18,9 +19,6 @@ const glyph_width = 2
 // fits any syllable of pinyin.
 const min_reading_width = 6
 const max_reading_width = 12
-
-// A list that can scroll keeps this much of its width for the bar.
-const scrollbar_width = 1
 
 const muted = Style { dim: true }
 const picked = Style { color: :green, bold: true }
@@ -230,42 +228,35 @@ fn heading(character: Character) {
   ui.separator()
 }
 
-// The reading and the name get the room that's left, so that they can't push the marks out of
-// sight. The places get what's left after that, and are shown whole or not at all.
 fn tree_row(state: App, tree: [breakdown.Row], at: Size, width: Size) {
   row = tree[at]
   part = state.character(row.id)
   style = if state.search.has_picked(row.id) { picked } else { Style {} }
   glyph = Run { text: glyph_cell(part), style }
+  location = Run { text: place_mark(row.placement.known_places()), style: muted }
 
-  var words = List<Run>(), marks = List<Run>()
+  var words = List<Run>(), notes = List<Run>()
   if not part.reading.is_empty() { words.push(Run { text: " {part.reading}", style: pinyin }) }
   words.push(Run { text: " {part.name()}", style })
-  if part.status is :circular { marks.push(Run { text: " (circular)", style: warning }) }
-  if row.is_repeat { marks.push(Run { text: " (as above)", style: muted }) }
+  if part.status is :circular { notes.push(Run { text: " (circular)", style: warning }) }
+  if row.is_repeat { notes.push(Run { text: " (as above)", style: muted }) }
 
-  spare = width - scrollbar_width - width_of([glyph]) - width_of(marks)
-  branches = branches_within(tree, at, width / 2, spare)
-  start: List<Run> = [Run { text: branches, style: muted }, glyph]
-  room = max(spare - unicode.display_width(branches), 0)
-  location = Run { text: place_mark(row.placement.known_places()), style: muted }
-  if width_of(words) + width_of([location]) <= room { words.push(location) }
-  ui.row(() => {
-    ui.styled_text(start, wraps: false, width: :fixed(width_of(start)))
-    ui.styled_text(words, wraps: false, width: :at_most(room))
-    ui.styled_text(marks, wraps: false)
-  })
-}
-
-// A row whose lines would cut its marks is too deep to indent. If there's no room for its depth
-// either, the marks are cut anyway, so it keeps its usual lines.
-fn branches_within(tree: [breakdown.Row], at: Size, usual_width: Size, spare: Int) -> Text {
-  if 0 <= spare < usual_width {
-    shortened = breakdown.branches(tree, at, spare)
-    if unicode.display_width(shortened) <= spare { return shortened }
+  whole = Widths {
+    glyph: width_of([glyph]),
+    words: width_of(words),
+    places: width_of([location]),
+    notes: width_of(notes),
   }
 
-  breakdown.branches(tree, at, usual_width)
+  layout = row_layout.fit(row.depth, whole, width)
+  lines = layout.depth_label + breakdown.branches(tree, at, layout.levels)
+  start: List<Run> = [Run { text: lines, style: muted }, glyph]
+  if layout.shows_places { words.push(location) }
+  ui.row(() => {
+    ui.styled_text(start, wraps: false, width: :fixed(width_of(start)))
+    ui.styled_text(words, wraps: false, width: :at_most(layout.words_width))
+    ui.styled_text(notes, wraps: false)
+  })
 }
 
 fn place_mark(named: [Place]) -> Text {
