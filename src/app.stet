@@ -141,10 +141,6 @@ pub fn App.move_pick_on(edit self, index: Size) {
   @settle_on(next, next.picks[index].part, index)
 }
 
-pub fn App.move_last_pick_on(edit self) {
-  if not @search.picks.is_empty() { @move_pick_on(@search.picks.size - 1) }
-}
-
 pub fn App.clear_picks(edit self) {
   claim @search.picks.is_empty()
 

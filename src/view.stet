@@ -12,6 +12,9 @@ import ./row_layout { Widths }
 // The least room for a part's glyph, its name and the gap after it.
 const tile_width = 16
 
+// The most that ui.GridColumns allows, which is far more than any screen has room for.
+const max_grid_columns = 1 << 16
+
 // Most glyphs are two columns wide.
 const glyph_width = 2
 
@@ -25,6 +28,12 @@ const picked = Style { color: :green, bold: true }
 const warning = Style { color: :red }
 const pinyin = Style { color: :yellow }
 
+// Each pane has one control, which goes by the pane's name.
+type Pane = picks | palette | candidates | details
+
+fn Pane.has_focus(self) -> Bool { ui.has_focus(@name) }
+fn Pane.focus(self) { ui.focus(@name) }
+
 // This runs again after every key, so change the state only inside a handler.
 pub fn show(edit state: App) {
   picks_panel(edit state)
@@ -37,24 +46,39 @@ pub fn show(edit state: App) {
   problems_notice(edit state)
   ui.label(help(state), style: muted)
 
-  ui.autofocus("palette")
-  is_in_palette = ui.has_focus("palette")
-  if ui.has_changed("focus", "{is_in_palette}") and not is_in_palette { state.stop_finding() }
+  handle_keys(edit state)
+  settle_focus(edit state)
+  if state.is_showing_problems { problems_dialog(edit state) }
+}
 
+// The keys that work in every pane. Picked and Parts have their own for adding and dropping.
+fn handle_keys(edit state: App) {
   ui.intercept_keys(event => type_query(edit state, event))
   if ui.is_pressed(:char('/')) {
     state.find_parts(Query(""))
-    ui.focus("palette")
+    Pane.palette.focus()
+  }
+
+  if not state.search.picks.is_empty() and ui.is_pressed(:char('w')) {
+    last = state.search.picks.size - 1
+    state.move_pick_on(if Pane.picks.has_focus() { state.pick_cursor } else { last })
   }
 
   if ui.is_pressed(:backspace) { state.drop_last_pick() }
-  if ui.is_pressed(:char('w')) { state.move_last_pick_on() }
   if ui.is_pressed(:char('c')) { state.clear_picks() }
   if ui.is_pressed(:char('q')) { ui.quit() }
+}
+
+// This has to follow the keys, so that it sees Picked emptied while that still has the focus.
+fn settle_focus(edit state: App) {
+  ui.autofocus(Pane.palette.name)
+
+  // Finding ends when the focus leaves Parts.
+  is_in_palette = Pane.palette.has_focus()
+  if ui.has_changed("focus", "{is_in_palette}") and not is_in_palette { state.stop_finding() }
 
   // An empty Picked has no control, and the focus would go back to whichever had it before.
-  if state.search.picks.is_empty() and ui.has_focus("picks") { ui.focus("palette") }
-  if state.is_showing_problems { problems_dialog(edit state) }
+  if state.search.picks.is_empty() and Pane.picks.has_focus() { Pane.palette.focus() }
 }
 
 // While a name is being typed, letters aren't commands. Returns whether it used the event.
@@ -80,9 +104,9 @@ fn help(state: App) -> Text {
     return " Type a name or a reading  Arrows move  Enter add  Esc cancel"
   }
 
-  action = if ui.has_focus("palette") {
+  action = if Pane.palette.has_focus() {
     "Enter add  "
-  } else if ui.has_focus("picks") {
+  } else if Pane.picks.has_focus() {
     "Enter drop  "
   } else {
     ""
@@ -106,12 +130,11 @@ fn picks_panel(edit state: App) {
       return ui.label("Pick the parts that you can see in the character.", style: muted)
     }
 
-    cursor = tiles("picks", picks.size, state.pick_cursor, :at_most(3), index => {
+    cursor = tiles(Pane.picks.name, picks.size, state.pick_cursor, :at_most(3), index => {
       pick_tile(state.character(picks[index].part), picks[index].place)
     })
 
     state.move_pick_cursor(cursor)
-    if ui.is_pressed(:char('w')) { state.move_pick_on(state.pick_cursor) }
     if is_chosen() or ui.is_pressed(:delete) { state.drop_pick(state.pick_cursor) }
   })
 }
@@ -131,7 +154,7 @@ fn palette_panel(edit state: App) {
       ui.label("No part by that name can be added.", style: muted)
     }
 
-    cursor = tiles("palette", parts.size, state.part_cursor, :fill, index => {
+    cursor = tiles(Pane.palette.name, parts.size, state.part_cursor, :fill, index => {
       is_picked = state.search.has_picked(parts[index])
       part_tile(state.character(parts[index]), if is_picked { picked } else { Style {} })
     })
@@ -148,7 +171,7 @@ fn tiles(name: Str, count: Size, cursor: Size, height: ui.Length, tile: fn(Size)
 
   var moved = cursor
   ui.with_size(height: :auto, (width, _) => {
-    columns = (width / tile_width).clamp(1, 1 << 16)
+    columns = (width / tile_width).clamp(1, max_grid_columns)
     moved = ui.grid(name, count, cursor, columns, height: height, tile: tile)
   })
 
@@ -174,7 +197,7 @@ fn candidates_panel(edit state: App) {
   candidates = state.search.candidates
   reading_width = state.widest_reading.clamp(min_reading_width, max_reading_width)
   ui.panel("Candidates ({candidates.size})", width: :weighted(2), () => {
-    cursor = ui.list("candidates", candidates.size, state.candidate_cursor, index => {
+    cursor = ui.list(Pane.candidates.name, candidates.size, state.candidate_cursor, index => {
       candidate = state.character(candidates[index])
       runs: List<Run> = [
         Run { text: "{fitted(candidate.glyph, glyph_width)} " },
@@ -205,7 +228,7 @@ fn details_panel(state: App) {
       else return ui.text("There are no characters to show.", style: muted)
 
     // All the candidates share one list, since a list that's replaced loses the focus.
-    if ui.has_changed("candidate", "{id}") { ui.scroll_to("details", 0) }
+    if ui.has_changed("candidate", "{id}") { ui.scroll_to(Pane.details.name, 0) }
     details(state, id)
   })
 }
@@ -213,7 +236,7 @@ fn details_panel(state: App) {
 // The heading scrolls with the tree, so that a long meaning can't crowd the tree out.
 fn details(state: App, id: Id) {
   tree = breakdown.rows(state.search.known.value, id)
-  ui.with_size((width, _) => ui.scroll_list("details", tree.size, at => {
+  ui.with_size((width, _) => ui.scroll_list(Pane.details.name, tree.size, at => {
     if at == 0 { heading(state.character(id)) }
     tree_row(state, tree, at, width)
   }))
