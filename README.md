@@ -163,8 +163,8 @@ Besides the above: the rest of the lists' order, the order of the problems, the 
 - Which pane has the focus is compared with a model after random keys, clicks, turns of the wheel and resizes.
 - On generated mixes of wide and narrow characters, at 60 to 129 columns, the borders and columns are checked on an emulated terminal, and the borders again with the list of problems open. A real terminal or font may disagree about a character's width.
 - The reports of unknown parts are compared with a model on generated files of look-alikes.
-- Each of Unicode's invisible characters is tried before, after and in place of a glyph. Names, the order of exact matches, a tree row's marks and a tile's place are tested on generated readings and meanings.
-- On generated trees at 80 to 100 columns, every row's marks are checked to be whole.
+- Each of Unicode's invisible characters is tried before, after and in place of a glyph. Names, the order of exact matches, a tree row's notes and a tile's place are tested on generated readings and meanings.
+- On generated trees at 80 to 100 columns, every row's notes are checked to be whole.
 - Generated parts, whether sound, circular or with no entry, are looked for by their glyphs, their readings, each meaning and "no entry".
 - The order of matches for a reading, in every tone and with u or ü, is compared with a model on generated files. Each starter part's reading is tested to add a part with that very reading.
 - The built program is run on files of 100,000 characters, with and without signs, and with twins.

@@ -172,7 +172,7 @@ pub fn App.stop_finding(edit self) {
   claim @query is none and identical(@search, old @search)
 
   parts = with_twins(@search, @search.palette)
-  @part_cursor = place_of(@highlighted_part(), parts)
+  @part_cursor = cursor_for(@highlighted_part(), parts)
   @shown_parts = parts
   @query = none
 }
@@ -184,11 +184,11 @@ fn App.settle_on(edit self, take next: Search, part: Id?, pick_cursor: Size) {
 
   @query = none
   @shown_parts = with_twins(next, next.palette)
-  @part_cursor = place_of(part, @shown_parts)
+  @part_cursor = cursor_for(part, @shown_parts)
   @pick_cursor = min(pick_cursor, max(next.picks.size - 1, 0))
   @candidate_cursor = 0
   @search = next
 }
 
-// The first part stands in for one that isn't offered.
-fn place_of(wanted: Id?, parts: [Id]) -> Size { parts.find_where(part => wanted == part) else 0 }
+// The part's position in the list, or the first position if it isn't there.
+fn cursor_for(wanted: Id?, parts: [Id]) -> Size { parts.find_where(part => wanted == part) else 0 }

@@ -18,7 +18,7 @@ test "the highlighted candidate shows its reading, its meaning and its tree" {
   expect details_in(screen.press(backspace))[0] == "木 mù"
 }
 
-test "the tree marks what's circular or has no entry" {
+test "the tree notes what's circular or has no entry" {
   var screen = Screen("回 | huí | return | 回 口")
   expect details_in(screen.press(""))[2..] == ["回 huí return (circular)", "└─ 口 (no entry)"]
 }

@@ -23,7 +23,7 @@ pub data Character {
   // Only the immediate parts. One that occurs twice is listed twice.
   parts: List<Part>,
   status: Status,
-  // Its place among the entries as they were read, which settles ties.
+  // Its position among the entries as they were read, which settles ties.
   position: Size,
 }
 
@@ -129,9 +129,9 @@ spec fn fits(way: Placement, place: Place, fit: Fit) -> Bool {
   way.side(place.pair) == place.side or (fit is :possible and way.side(place.pair) is :unknown)
 }
 
-pub spec fn is_within_marked(characters: [Character], is_marked: [Bool], part: Int) -> Bool {
-  any whole in 0..is_marked.size {
-    is_marked[whole] and occurrences(characters, whole, part) > 0
+pub spec fn is_within_flagged(characters: [Character], is_flagged: [Bool], part: Int) -> Bool {
+  any whole in 0..is_flagged.size {
+    is_flagged[whole] and occurrences(characters, whole, part) > 0
   }
 }
 
@@ -281,25 +281,25 @@ pub fn Dictionary.containing_at(self, part: Id, times: Size, place: Place, fit: 
   counts.map(count => count >= times)
 }
 
-// Says of each character whether any of the marked ones contains it, at any depth.
-pub fn Dictionary.contained_in(self, is_marked: [Bool]) -> List<Bool> {
-  require is_marked.size == @characters.size
+// Says of each character whether any of the flagged ones contains it, at any depth.
+pub fn Dictionary.contained_in(self, is_flagged: [Bool]) -> List<Bool> {
+  require is_flagged.size == @characters.size
   claim result.size == @characters.size
   claim every id in 0..@characters.size {
-    result[id] == is_within_marked(@characters, is_marked, id)
+    result[id] == is_within_flagged(@characters, is_flagged, id)
   }
 
-  var is_inside = copy is_marked
+  var is_inside = copy is_flagged
   for id in reverse 0..@characters.size {
     invariant every other in 0..@characters.size {
-      if is_marked[other] { is_inside[other] }
+      if is_flagged[other] { is_inside[other] }
     }
 
     invariant every other in 0..@characters.size {
-      if is_inside[other] { is_within_marked(@characters, is_marked, other) }
+      if is_inside[other] { is_within_flagged(@characters, is_flagged, other) }
     }
 
-    // Whatever has been passed has handed its mark down. It can't be marked later, since the
+    // Whatever has been passed has handed its flag down. It can't be flagged later, since the
     // characters that remain come before it, and so can't have it as a part.
     invariant every whole in id..@characters.size {
       if is_inside[whole] { @characters[whole].parts.all(part => is_inside[part.id]) }
@@ -307,9 +307,9 @@ pub fn Dictionary.contained_in(self, is_marked: [Bool]) -> List<Bool> {
 
     if is_inside[id] {
       prove every part in @characters[id].parts {
-        is_within_marked(@characters, is_marked, part.id)
+        is_within_flagged(@characters, is_flagged, part.id)
       } by {
-        parts_are_within(@characters, is_marked, id, part.id)
+        parts_are_within(@characters, is_flagged, id, part.id)
       }
 
       spec before = is_inside
@@ -329,7 +329,7 @@ pub fn Dictionary.contained_in(self, is_marked: [Bool]) -> List<Bool> {
       if is_inside[whole] and occurrences(@characters, whole, part) > 0 { is_inside[part] }
     }
   } by {
-    marks_reach_down(@characters, is_inside, whole, part)
+    flags_reach_down(@characters, is_inside, whole, part)
   }
 
   is_inside

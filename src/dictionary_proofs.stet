@@ -23,13 +23,13 @@ proof fn parts_of_parts_occur(characters: [Character], whole: Int, middle: Int, 
   }
 }
 
-proof fn parts_are_within(characters: [Character], is_marked: [Bool], middle: Int, part: Size) {
+proof fn parts_are_within(characters: [Character], is_flagged: [Bool], middle: Int, part: Size) {
   require are_parts_first(characters),
-    is_marked.size == characters.size,
+    is_flagged.size == characters.size,
     0 <= middle < characters.size
   require characters[middle].parts.any(inner => inner.id == part),
-    is_within_marked(characters, is_marked, middle)
-  claim is_within_marked(characters, is_marked, part)
+    is_within_flagged(characters, is_flagged, middle)
+  claim is_within_flagged(characters, is_flagged, part)
 
   prove every whole in 0..characters.size {
     if occurrences(characters, whole, middle) > 0 { occurrences(characters, whole, part) > 0 }
@@ -38,21 +38,21 @@ proof fn parts_are_within(characters: [Character], is_marked: [Bool], middle: In
   }
 }
 
-// If the immediate parts of whatever is marked are marked, then so are its parts at any depth.
-proof fn marks_reach_down(characters: [Character], marks: [Bool], whole: Int, part: Int) {
-  require are_parts_first(characters), marks.size == characters.size
+// If the immediate parts of whatever is flagged are flagged, then so are its parts at any depth.
+proof fn flags_reach_down(characters: [Character], flags: [Bool], whole: Int, part: Int) {
+  require are_parts_first(characters), flags.size == characters.size
   require 0 <= whole < characters.size, 0 <= part < characters.size
   require every id in 0..characters.size {
-    if marks[id] { characters[id].parts.all(inner => marks[inner.id]) }
+    if flags[id] { characters[id].parts.all(inner => flags[inner.id]) }
   }
 
-  claim if marks[whole] and occurrences(characters, whole, part) > 0 { marks[part] }
+  claim if flags[whole] and occurrences(characters, whole, part) > 0 { flags[part] }
   decreases whole
 
   prove every inner in characters[whole].parts {
-    if marks[inner.id] and occurrences(characters, inner.id, part) > 0 { marks[part] }
+    if flags[inner.id] and occurrences(characters, inner.id, part) > 0 { flags[part] }
   } by {
-    marks_reach_down(characters, marks, inner.id, part)
+    flags_reach_down(characters, flags, inner.id, part)
   }
 }
 

@@ -27,7 +27,7 @@ type Content = ignored | broken(Fault) | readable(Entry)
 const byte_order_mark = "\u{feff}"
 
 pub fn parse(file: [u8]) -> Parsed {
-  spec lines = lines_in(unmarked(file))
+  spec lines = lines_in(without_byte_order_mark(file))
   claim result.entries.all_distinct(entry => entry.glyph)
 
   // No line is lost without a word.
@@ -55,7 +55,7 @@ pub fn parse(file: [u8]) -> Parsed {
   claim every problem in result.problems { problem.fault is not :unknown_part(_, _, _) }
 
   var parsed = Parsed { entries: [], problems: [] }, first_lines = Map<Text, Size>()
-  for index, bytes in split_lines(unmarked(file)) {
+  for index, bytes in split_lines(without_byte_order_mark(file)) {
     invariant every entry in parsed.entries { first_lines.get(entry.glyph) == entry.line }
     invariant every glyph, first in first_lines {
       first <= index and parsed.entries.any(entry => entry.glyph == glyph and entry.line == first)
@@ -116,7 +116,7 @@ spec fn says_misfit(problem: Problem, entry: Entry) -> Bool {
   problem.line == entry.line and problem.fault is :misfit_signs(glyph) and glyph == entry.glyph
 }
 
-fn unmarked(file: [u8]) -> [u8] { file.strip_prefix(byte_order_mark) else file }
+fn without_byte_order_mark(file: [u8]) -> [u8] { file.strip_prefix(byte_order_mark) else file }
 
 // A line ends with LF, CR LF or CR.
 spec fn lines_in(file: [u8]) -> [[u8]] {

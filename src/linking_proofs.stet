@@ -42,7 +42,7 @@ spec fn is_renumbered(
     }
 }
 
-// If every position has a place in `order`, there's no room for one to have two.
+// If every position occurs in `order`, there's no room for one to occur twice.
 proof fn inverts_both_ways(order: [u32], ids: [Size]) {
   require order.size == ids.size
   require every position in 0..ids.size {
@@ -54,7 +54,7 @@ proof fn inverts_both_ways(order: [u32], ids: [Size]) {
   pigeonhole_in_range(ids, id => id, 0, ids.size)
 }
 
-// Only the first `count` characters have changed, by losing parts or being marked as circular.
+// Only the first `count` characters have changed, by losing parts or being called circular.
 spec fn is_same_apart_from_cuts(before: [Character], after: [Character], count: Int) -> Bool {
   after.size == before.size and every id in 0..before.size {
     after[id].glyph == before[id].glyph

@@ -62,8 +62,8 @@ test "a place that's given twice has to be filled twice" {
 
   _ = screen.pick("口")
   expect screen.candidates() == "器"
-  for mark in [" (left)", " (right)", " (bottom)", ""] {
-    expect screen.moved_on() == ("口 mouth{mark}", "器")
+  for label in [" (left)", " (right)", " (bottom)", ""] {
+    expect screen.moved_on() == ("口 mouth{label}", "器")
   }
 }
 

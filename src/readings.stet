@@ -1,5 +1,5 @@
 // A character's reading may list several, as "xíng, háng" does. A name matches them whatever its
-// marks, which only say which of the matches was meant.
+// marks, which only say which of the matches was meant. The marks are the four tones and ü's dots.
 import unicode
 
 // What a typed name says of the reading that's wanted. Each text is as `spelling` gives it.

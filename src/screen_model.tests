@@ -67,8 +67,8 @@ fn model_tree(facts: Facts, glyph: Str, way: [Text], edit seen: Set<Text>) -> Li
   located = if known.is_empty() { "" } else { " ({known.join(", ")})" }
   fact = facts.get(glyph) else return ["{padded(glyph)} (no entry){located}"]
   reading = if fact.reading.is_empty() { "" } else { " {fact.reading}" }
-  mark = if fact.is_circular { " (circular)" } else { "" }
-  top = "{padded(glyph)}{reading} {name_of(facts, glyph)}{located}{mark}"
+  note = if fact.is_circular { " (circular)" } else { "" }
+  top = "{padded(glyph)}{reading} {name_of(facts, glyph)}{located}{note}"
   if seen.has(glyph) and not fact.parts.is_empty() { return ["{top} (as above)"] }
 
   seen.add(glyph)
@@ -152,10 +152,10 @@ fn model_tiles(facts: Facts, picks: [Choice]) -> Text {
   tiles = List.filled_by(picks.size, at => {
     pick = picks[at]
     width = if at == 0 { 15 } else { 16 }
-    mark = if pick.place == "" { "" } else { " ({pick.place})" }
+    label = if pick.place == "" { "" } else { " ({pick.place})" }
     start = "{padded(pick.part.name)} {name_of(facts, pick.part.name)}"
-    room = width - mark.size
-    "{if start.size > room { "{start[..room - 1]}…" } else { start }}{mark}".pad_end(width)
+    room = width - label.size
+    "{if start.size > room { "{start[..room - 1]}…" } else { start }}{label}".pad_end(width)
   })
 
   tiles.join(" ").trim_end()

@@ -150,7 +150,7 @@ pub fn Search.move_on(edit self, index: Size) {
     }
 
     picks[index].place = Place.all[at]
-    if mark_candidates(@known.value, picks).has(true) {
+    if flag_candidates(@known.value, picks).has(true) {
       self = Search.of(@known, picks)
       return
     }
@@ -175,10 +175,10 @@ fn Search.of(take known: Frozen<Dictionary>, take picks: List<Pick>) -> Search {
   proved require picks.is_empty() or has_match(known.characters, picks)
   claim result.picks == picks and result.known == known
 
-  is_candidate = mark_candidates(known.value, picks)
-  var candidates = marked_ids(is_candidate)
-  var palette = marked_ids(mark_offers(known.value, picks, is_candidate))
-  is_certain = mark_placed(known.value, picks, :certain)
+  is_candidate = flag_candidates(known.value, picks)
+  var candidates = flagged_ids(is_candidate)
+  var palette = flagged_ids(flag_offers(known.value, picks, is_candidate))
+  is_certain = flag_placed(known.value, picks, :certain)
   candidates.sort_by(
     id => (not is_certain[id], known.complexities[id], known.characters[id].position)
   )
@@ -186,11 +186,11 @@ fn Search.of(take known: Frozen<Dictionary>, take picks: List<Pick>) -> Search {
   Search { known, picks, candidates, palette }
 }
 
-fn mark_candidates(known: Dictionary, picks: [Pick]) -> List<Bool> {
+fn flag_candidates(known: Dictionary, picks: [Pick]) -> List<Bool> {
   claim result.size == known.size()
   claim every id in 0..known.size() { result[id] == is_match(known.characters, picks, id) }
 
-  is_in_place = mark_placed(known, picks, :possible)
+  is_in_place = flag_placed(known, picks, :possible)
   var is_candidate = List.filled_by(
     known.size(),
     id => is_in_place[id] and known.characters[id].status is not :undefined,
@@ -215,7 +215,7 @@ fn mark_candidates(known: Dictionary, picks: [Pick]) -> List<Bool> {
 }
 
 // Says of each character whether it has enough of each part in each place that's been given.
-fn mark_placed(known: Dictionary, picks: [Pick], fit: Fit) -> List<Bool> {
+fn flag_placed(known: Dictionary, picks: [Pick], fit: Fit) -> List<Bool> {
   claim result.size == known.size()
   claim every id in 0..known.size() {
     result[id] == every pick in picks { is_placed(known.characters, picks, pick, id, fit) }
@@ -232,7 +232,7 @@ fn mark_placed(known: Dictionary, picks: [Pick], fit: Fit) -> List<Bool> {
   is_in_place
 }
 
-fn mark_offers(known: Dictionary, picks: [Pick], is_candidate: [Bool]) -> List<Bool> {
+fn flag_offers(known: Dictionary, picks: [Pick], is_candidate: [Bool]) -> List<Bool> {
   proved require is_candidate.size == known.size()
   proved require every id in 0..known.size() {
     is_candidate[id] == is_match(known.characters, picks, id)
@@ -271,13 +271,13 @@ fn mark_offers(known: Dictionary, picks: [Pick], is_candidate: [Bool]) -> List<B
   List.filled_by(known.size(), id => leaves_one[id] and known.use_counts[id] > 0)
 }
 
-fn marked_ids(is_marked: [Bool]) -> List<Id> {
-  claim every id: Id { result.has(id) == (id < is_marked.size and is_marked[id]) }
+fn flagged_ids(is_flagged: [Bool]) -> List<Id> {
+  claim every id: Id { result.has(id) == (id < is_flagged.size and is_flagged[id]) }
   claim result.all_distinct(id => id)
 
   var ids = List<Id>()
-  for id in 0..is_marked.size {
-    if is_marked[id] { ids.push(id) }
+  for id in 0..is_flagged.size {
+    if is_flagged[id] { ids.push(id) }
   }
 
   ids

@@ -29,9 +29,9 @@ test "the first sign of each pair decides, even for a middle piece" {
 }
 
 test "a question mark is a piece, but not a part" {
-  mark = each("?", "？")
-  expect described("⿸{mark}口") == "口 inside" and described("{mark}口") == "口~"
-  expect described(mark) == "" and not field_of("⿰{mark}{mark}").has_misfit_signs
+  strokes = each("?", "？")
+  expect described("⿸{strokes}口") == "口 inside" and described("{strokes}口") == "口~"
+  expect described(strokes) == "" and not field_of("⿰{strokes}{strokes}").has_misfit_signs
 }
 
 test "a plain list of one piece decides nothing, and one of several leaves its places unknown" {

@@ -185,11 +185,11 @@ fn part_tile(part: Character, style: Style) {
 // The name gets the room that's left, so that it can't push the place out of sight.
 fn pick_tile(part: Character, place: Place?) {
   given = place else return part_tile(part, picked)
-  mark = place_mark([given])
+  label = place_label([given])
   ui.with_size(height: :fixed(1), (width, _) => {
-    room = max(width - glyph_width - unicode.display_width(mark), 0)
+    room = max(width - glyph_width - unicode.display_width(label), 0)
     name = unicode.truncate(" {part.name()}", room)
-    ui.label("{fitted(part.glyph, glyph_width)}{name}{mark}", style: picked)
+    ui.label("{fitted(part.glyph, glyph_width)}{name}{label}", style: picked)
   })
 }
 
@@ -256,7 +256,7 @@ fn tree_row(state: App, tree: [breakdown.Row], at: Size, width: Size) {
   part = state.character(row.id)
   style = if state.search.has_picked(row.id) { picked } else { Style {} }
   glyph = Run { text: glyph_cell(part), style }
-  location = Run { text: place_mark(row.placement.known_places()), style: muted }
+  location = Run { text: place_label(row.placement.known_places()), style: muted }
 
   var words = List<Run>(), notes = List<Run>()
   if not part.reading.is_empty() { words.push(Run { text: " {part.reading}", style: pinyin }) }
@@ -282,7 +282,7 @@ fn tree_row(state: App, tree: [breakdown.Row], at: Size, width: Size) {
   })
 }
 
-fn place_mark(named: [Place]) -> Text {
+fn place_label(named: [Place]) -> Text {
   if named.is_empty() { "" } else { " ({named.map(place => place.name).join(", ")})" }
 }
 
