@@ -75,44 +75,47 @@ spec fn uncut_parts(entry: Entry, found: [Problem]) -> [WrittenPart] {
 // Reads the user's file, and takes any character that it lacks from `starter`, which has to be
 // faultless by itself.
 pub fn load(file: [u8], starter: [u8]) -> Loaded {
-  spec mine = entries.parse(file)
-  spec theirs = entries.parse(starter).entries
+  spec own_file = entries.parse(file)
+  spec starter_entries = entries.parse(starter).entries
   spec loaded = result.dictionary.characters
 
   // Each entry is loaded as it was written. It loses a part only if that's reported.
-  claim every entry in mine.entries {
+  claim every entry in own_file.entries {
     is_loaded(loaded, entry, uncut_parts(entry, result.problems))
   }
 
-  claim every entry in theirs {
-    has_entry(mine.entries, entry.glyph) or is_loaded(loaded, entry, entry.parts)
+  claim every entry in starter_entries {
+    has_entry(own_file.entries, entry.glyph) or is_loaded(loaded, entry, entry.parts)
   }
 
   // No character is loaded twice, and none is made up.
   claim loaded.all_distinct(character => character.glyph)
   claim every character in loaded {
-    if not has_entry(mine.entries, character.glyph) and not has_entry(theirs, character.glyph) {
+    if not has_entry(own_file.entries, character.glyph)
+        and not has_entry(starter_entries, character.glyph) {
       character.status is :undefined and character.parts.is_empty()
     }
   }
 
   // Each line's own problem and each unknown part is reported, and nothing else is but circles.
-  claim every problem in mine.problems { result.problems.has(problem) }
-  claim every entry in mine.entries {
+  claim every problem in own_file.problems { result.problems.has(problem) }
+  claim every entry in own_file.entries {
     every part in entry.parts {
       is_called_unknown(entry, part.glyph, result.problems)
-        == (not has_entry(mine.entries, part.glyph) and not has_entry(theirs, part.glyph))
+        == (not has_entry(own_file.entries, part.glyph)
+          and not has_entry(starter_entries, part.glyph))
     }
   }
 
   claim every problem in result.problems {
-    mine.problems.has(problem) or any entry in mine.entries { is_about(problem, entry) }
+    own_file.problems.has(problem) or any entry in own_file.entries { is_about(problem, entry) }
   }
 
   // An unknown part's report names its first look-alike with an entry, whenever there's one.
   claim every problem in result.problems {
     if problem.fault is :unknown_part(_, part, named) {
-      named == (first_look_alike(mine.entries, part) else first_look_alike(theirs, part))
+      named
+        == (first_look_alike(own_file.entries, part) else first_look_alike(starter_entries, part))
     }
   }
 
@@ -124,7 +127,7 @@ pub fn load(file: [u8], starter: [u8]) -> Loaded {
   // Normalizing every glyph slows a large file's loading, and only an unknown part needs it.
   has_unknown_part = characters.size > listed.size
   alike = LookAlikes(if has_unknown_part { listed[..] } else { [] })
-  var found = cut_circles(edit characters, own, alike)
+  var found = cut_and_report(edit characters, own, alike)
   spec faults = found
   prove every problem in faults {
     has_unknown_part or problem.fault is not :unknown_part(_, _, _)
@@ -184,10 +187,14 @@ fn overlay(own: [Entry], starter: [Entry]) -> List<Entry> {
   own + starter.filter(entry => not own_glyphs.has(entry.glyph))
 }
 
-// Takes the parts that lead back to them from the user's entries, which come first in `characters`,
-// and returns those entries' problems. Every circle passes through one of them, so that's enough,
-// and a mistake in the file takes no parts from a starter entry.
-fn cut_circles(edit characters: List<Character>, own: [Entry], alike: LookAlikes) -> List<Problem> {
+// Cuts the circular parts from the user's entries, which come first in `characters`. Returns a
+// problem for each of those parts, and for each unknown one, with its look-alike if it has any.
+// Every circle passes through an entry of the user's, so no starter entry has to lose a part.
+fn cut_and_report(
+  edit characters: List<Character>,
+  own: [Entry],
+  alike: LookAlikes,
+) -> List<Problem> {
   proved require own.size <= characters.size, characters.all_distinct(character => character.glyph)
   proved require every id, entry in own {
     has_text_of(characters[id], entry)

@@ -1,9 +1,10 @@
+// Which parts are twins, and where the palette puts them.
 import ./keys { back_tab, backspace, enter, escape, home, right }
 import ./linking
 import ./samples { Glyph, Line, id_of }
 import ./screens { Screen, tiles_in, with_starter }
 
-// The pairs, as the ticket gives them.
+// The pairs, as README.md gives them.
 const given = "口囗 土士 日目 人八 力刀 马鸟 未末 己已 礻衤"
 
 fn loaded_twin(file: Str, glyph: Str) -> Text? {
@@ -82,7 +83,7 @@ test "the cursor follows its part to where the twins have put it" {
   expect screen.highlighted(backspace) == tile
 }
 
-test "parts with no twin are as before" {
+test "parts with no twin are offered, added and placed by themselves" {
   var screen = with_starter(picks: "弓弓")
   expect screen.shown_parts() == "米"
   _ = screen.press("{enter}{back_tab}{home}{right}")
@@ -146,7 +147,7 @@ test "matches keep the order that they have without twins" {
   expect screen.highlighted("/re") == "木 tree"
 }
 
-// The ticket's rule, apart from the twins that aren't offered.
+// Each part is followed by its twin, if that's offered and hasn't been shown yet.
 fn model_with_twins(listed: Str, offered: Str) -> Text {
   var shown = ""
   for part in listed.chars {
@@ -188,7 +189,7 @@ fn file_of(entries: [Named; 6], offers_all: Bool) -> Text {
 type Step = add(Name?) | drop_last | move_on
 type Steps = List<Step> where it.size <= 8
 
-test "twins change the palette as the ticket says, but not what a name adds or the picks list" (
+test "twins change the palette as the model says, but not what a name adds or the picks list" (
   entries: [Named; 6],
   offers_all: Bool,
   steps: Steps,
