@@ -23,7 +23,7 @@ pub type App {
   pub readonly pick_cursor: Size = 0,
   pub readonly candidate_cursor: Size = 0,
 }
-  // Which parts are shown: those of the palette that are wanted, or whose twin there is, once each.
+  // A part of the palette is shown, once, if it's wanted or its offered twin is. No other is shown.
   claim every part: Id {
     @shown_parts.has(part)
       == (@search.palette.has(part)
@@ -32,7 +32,7 @@ pub type App {
             and is_wanted(@query, @search.known.characters[twin]))))
   }
   claim @shown_parts.all_distinct(part => part)
-  // Their order: that of the name's matches, or else the palette's. Only twins move.
+  // They're in the order of the name's matches, or else of the palette, and only twins move.
   claim @shown_parts == paired(@search, @query?.matches(@search) else @search.palette)
   // No other part ever stands between twins.
   claim every first in 0..@shown_parts.size {

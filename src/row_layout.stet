@@ -1,5 +1,4 @@
-// How much of a row of the tree is drawn. A whole row has its lines, glyph, words, places and
-// notes:
+// How much of a row of the tree is drawn. A whole one has lines, a glyph, words, places and notes:
 //
 //     │  └─ 可 kě can (right, bottom) (circular) (as above)
 import ./breakdown { level_width }
